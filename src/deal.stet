@@ -5,17 +5,21 @@ pub const max_price = 1_000_000
 pub type Price = Int where 0 <= it <= max_price
 pub type Dollars = Int where 0 <= it <= 1000
 
+// The things that a side can care more or less about.
+pub type Topic = piece | teapot | second_extra | third_extra | fourth_extra | delivery | payment
+
 // The things that a deal can include. The main piece is in every deal.
-pub type Feature =
-  | piece
-  | teapot
-  | second_extra
-  | third_extra
-  | fourth_extra
-  | saturday
-  | tonight
-  | half
-  | later
+pub table Feature | topic: Topic {
+  piece           | :piece
+  teapot          | :teapot
+  second_extra    | :second_extra
+  third_extra     | :third_extra
+  fourth_extra    | :fourth_extra
+  saturday        | :delivery
+  tonight         | :delivery
+  half            | :payment
+  later           | :payment
+}
 
 pub const extras: [Feature; 4] = [:teapot, :second_extra, :third_extra, :fourth_extra]
 

@@ -1,0 +1,15 @@
+import ./missed
+import ./deal { Terms }
+
+test "a seed always sets up the same market" (seed: u64) { expect Market(seed) == Market(seed) }
+
+test "the stall has the teapot and four other goods" (seed: u64) {
+  names = Market(seed).stall.goods.map(good => good.name)
+  expect names[1] == "teapot"
+  expect Set.of(names).size == 5
+}
+
+test "every market has a deal that beats walking away" {
+  market = Market(u64(each(0..300)))
+  expect not missed.worth_showing(market.stakes(), none, Terms {}).is_empty()
+}
