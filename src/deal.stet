@@ -49,6 +49,10 @@ pub fn Terms.includes(self, feature: Feature) -> Bool {
   }
 }
 
+pub fn Terms.covers(self, other: Terms) -> Bool {
+  Feature.all.all(feature => @includes(feature) or not other.includes(feature))
+}
+
 // Adds or drops a feature. A way to deliver or to pay replaces the one that was there.
 pub fn Terms.setting(self, feature: Feature, is_wanted: Bool) -> Terms {
   claim feature == :piece or result.includes(feature) == is_wanted
@@ -80,6 +84,10 @@ pub fn Values.total(self, terms: Terms) -> Price {
   claim result == Feature.all.filter(feature => terms.includes(feature)).sum(each => @value(each))
 
   Feature.all.sum(feature => if terms.includes(feature) { @value(feature) } else { 0 })
+}
+
+pub proof fn more_is_worth_more(values: Values, more: Terms, less: Terms) {
+  claim if more.covers(less) { values.total(more) >= values.total(less) }
 }
 
 // How much better off each side is than if it had walked away.

@@ -1,0 +1,30 @@
+// A market with round numbers, for tests that work a bargain out by hand.
+import ./deal { Deal, Feature, Price, Terms, Values }
+import ./market { Buyer, Character, Good, Market, Stall }
+
+// The buyer loves the teapot and delivery, which cost the merchant little. She loves the owl.
+pub const sample = Market {
+  stall: Stall {
+    merchant_name: "Dot",
+    goods: [
+      Good { name: "desk", title: "roll-top desk", tag: 100 },
+      Good { name: "teapot", title: "chipped teapot", tag: 30 },
+      Good { name: "lamp", title: "fringed lamp", tag: 30 },
+      Good { name: "owl", title: "stuffed owl", tag: 40 },
+      Good { name: "gnome", title: "scowling gnome", tag: 20 },
+    ],
+  },
+  buyer: Buyer { values: Values { by_feature: [110, 50, 10, 35, 6, 22, 40, 4, 7] }, patience: 8 },
+  character: Character {
+    values: Values { by_feature: [60, 4, 18, 55, 3, 2, 4, 16, 30] },
+    care: [:ordinary, :slight, :ordinary, :great, :slight, :slight, :great],
+    patience: 6,
+    warns_at: 2,
+  },
+}
+
+pub fn offer(price: Price, features: [Feature] = []) -> Deal {
+  var terms = Terms {}
+  for feature in features { terms = terms.setting(feature, true) }
+  Deal { terms, price }
+}
