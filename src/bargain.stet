@@ -1,0 +1,74 @@
+// One bargain, from the first offer to a deal or a walkout.
+import ./deal { Deal }
+import ./market { Market, Patience }
+import ./merchant { Merchant, Reaction }
+
+pub type Move = offer(Deal) | accept | walk
+
+pub type Ending = struck(Deal) | buyer_left | merchant_left
+
+pub fn Ending.deal(self) -> Deal? {
+  if self is :struck(struck) { struck } else { none }
+}
+
+// What came of a move.
+pub type Event = countered(Reaction) | no_patience | ended(Ending)
+
+pub type Bargain {
+  pub readonly market: Market,
+  pub readonly seller: Merchant,
+  pub readonly turns_left: Patience,  // the buyer's
+  pub readonly ending: Ending? = none,
+}
+  // The merchant plays by the values that will be revealed, and nobody's ever change.
+  claim @seller.character == @market.character
+  claim every method { @market == old @market }
+
+  // No bargain ends worse for the merchant than walking away.
+  claim if @ending is some(:struck(struck)) {
+    struck.price >= @market.character.values.total(struck.terms)
+  }
+
+pub fn Bargain.new(market: Market) -> Bargain {
+  claim result.market == market and result.ending is none
+
+  seller = Merchant(market.stall, market.character)
+  Bargain { market, seller, turns_left: market.buyer.patience }
+}
+
+pub fn Bargain.play(edit self, move: Move) -> Event {
+  require @ending is none
+  claim if result is :ended(ending) { @ending == ending } else { @ending is none }
+
+  // The buyer is only held to a deal that they offered or accepted.
+  claim if @ending is some(:struck(struck)) {
+    move == :offer(struck) or (move == :accept and struck == old @seller.quote)
+  }
+
+  claim if @ending == :merchant_left { (old @seller).is_restless() }
+
+  match move {
+    :offer(offer) => @make_offer(offer)
+    :accept => @end(:struck(@seller.quote))
+    :walk => @end(:buyer_left)
+  }
+}
+
+fn Bargain.make_offer(edit self, offer: Deal) -> Event {
+  if @turns_left == 0 { return :no_patience }
+  @turns_left -= 1
+  match @seller.answer(offer) {
+    :accepts => @end(:struck(offer))
+    :walks_out => @end(:merchant_left)
+    :counters(reaction) => :countered(reaction)
+  }
+}
+
+fn Bargain.end(edit self, ending: Ending) -> Event {
+  proved require if ending is :struck(struck) {
+    struck.price >= @market.character.values.total(struck.terms)
+  }
+
+  @ending = ending
+  :ended(ending)
+}
