@@ -39,6 +39,13 @@ pub data Stall { merchant_name: Text, goods: [Good; 5] }
 
 pub fn Stall.good(self, feature: Feature) -> read Good? { @goods.get(Int(feature)) }
 
+// The word that the player types for a feature.
+pub fn Stall.name(self, feature: Feature) -> Str { @good(feature)?.name else feature.name }
+
+pub fn Stall.feature_named(self, word: Str) -> Feature? {
+  Feature.all.first_where(feature => @name(feature) == word)
+}
+
 // The going rate, around which both sides' values are drawn.
 pub fn Stall.tag(self, feature: Feature) -> Dollars {
   match feature {

@@ -1,0 +1,51 @@
+import ./fixtures { offer, sample }
+import ./market { Market }
+
+const quote = offer(150, [:second_extra, :third_extra, :saturday, :half])
+
+fn typed(line: Str) -> Command { parse(line, sample.stall, quote) }
+
+fn offers(price: Price, features: [Feature]) -> Command { :play(:offer(offer(price, features))) }
+
+test "an offer changes only what it names" {
+  expect typed(each("90", "offer $90", " OFFER 90! ")) == :play(:offer(Deal { ..quote, price: 90 }))
+  expect typed("Throw in the teapot!")
+    == offers(150, [:teapot, :second_extra, :third_extra, :saturday, :half])
+  expect typed("80 -lamp teapot carry, cash") == offers(80, [:teapot, :third_extra])
+  expect typed("80 -owl +gnome -lamp tonight later")
+    == offers(80, [:fourth_extra, :tonight, :later])
+}
+
+test "\"without\" covers the goods after it, and delivery only if that comes first" {
+  expect typed("without the lamp and owl, deliver tonight") == offers(150, [:tonight, :half])
+  expect typed("no saturday") == offers(150, [:second_extra, :third_extra, :half])
+  expect typed("drop the lamp and owl and throw in the teapot")
+    == offers(150, [:teapot, :saturday, :half])
+}
+
+test "the other commands" {
+  expect typed(each("accept", "Deal!")) == :play(:accept)
+  expect typed(each("walk", "walk away")) == :play(:walk)
+  expect typed(each("", "look")) == :look
+  expect typed("check 90") == :check(Deal { ..quote, price: 90 })
+}
+
+test "a line that might mean something else is refused" {
+  expect typed(each("80.50", "$", "8o", "1000001", "99999999999999999999999")) fails :bad_price
+  expect typed(each("80 90", "1,000")) fails :two_prices
+  expect typed(each("offer", "no", "-", "check")) fails :no_offer
+  expect typed("80 without the desk") fails :needs_piece
+  expect typed(each("-5", "+5", "accept 80", "80 teapott", "no cash", "é")) fails :unknown_word(_)
+  expect typed("1000000") == :play(:offer(Deal { ..quote, price: 1_000_000 }))
+}
+
+test "every good can be named" (seed: u64) {
+  stall = Market(seed).stall
+  for extra in deal.extras {
+    expect parse("5 {stall.name(extra)}", stall, offer(9)) == offers(5, [extra])
+  }
+}
+
+test "no line causes a panic" (line: Text) {
+  _ = typed(line) catch _ {}
+}
