@@ -1,0 +1,40 @@
+import ./fixtures { offer, sample }
+
+test "a counteroffer shows what it's worth to the player" {
+  var game = Game(sample)
+
+  // It costs her $68, and she asks for 94% of the $88 between that and the tags.
+  expect game.respond("80 with teapot, tonight").lines().last_items(2) == [
+    "  A: $150 for desk + teapot, tonight, cash (you +$50)",
+    "You have patience for 7 more turns.",
+  ]
+}
+
+test "looking, checking and mistakes cost nothing" {
+  var game = Game(sample)
+  expect game.respond("check 90 owl") == "  $90 for desk + owl, carry, cash (you +$55)\n"
+  _ = game.respond(each("look", "help", "", "80 teapott", "80.5", "1 2", "no", "-desk"))
+  expect game.bargain == Bargain(sample)
+}
+
+test "an offer at a loss has to be made twice running" {
+  var game = Game(sample)
+  expect game.respond("800").contains("worse for you than walking away")
+  _ = game.respond("look")
+  _ = game.respond("800")
+  expect game.bargain == Bargain(sample)
+  _ = game.respond("800")
+  expect game.bargain.ending == :struck(offer(800))
+}
+
+test "the player is warned before she walks out" {
+  var game = Game(sample)
+  expect not game.respond("1").contains("nearly gone")
+  expect game.respond("1").contains("nearly gone")
+  expect game.respond("1").contains("We're closed")
+}
+
+test "control characters aren't echoed" {
+  var game = Game(sample)
+  expect not game.respond("\u{1b}[2J").contains("\u{1b}")
+}

@@ -1,0 +1,149 @@
+// What the player is told while the bargain lasts.
+import printf
+import ./bargain { Bargain, Ending, Event }
+import ./command { Mistake }
+import ./deal { Deal, Feature, Terms }
+import ./market { Stall }
+import ./merchant { Reaction }
+import ./page { Page, signed }
+
+pub fn opening(edit out: Page, bargain: Bargain) {
+  stall = bargain.market.stall
+  out.say(
+    "You've stopped at {stall.merchant_name}'s stall for the {stall.goods[0].title}, and "
+      + "there are one or two other things. Pay as far below what it's all worth to you as you can. "
+      + "She has her own values and her own patience, and she's watching to learn yours."
+  )
+  out.line()
+  stall_sheet(edit out, bargain)
+  out.line()
+  help(edit out)
+  out.line()
+  out.say("\"The {stall.name(:piece)}? ${bargain.seller.quote.price}, and that's a gift.\"")
+  standing(edit out, bargain)
+}
+
+pub fn stall_sheet(edit out: Page, bargain: Bargain) {
+  stall = bargain.market.stall
+  var rows: List<List<Text>> = [["Say", "For", "Tag", "Worth to you"]]
+  for feature in Feature.all {
+    worth = bargain.market.buyer.values.value(feature)
+    rows.push([stall.name(feature), title(stall, feature), "${stall.tag(feature)}", "${worth}"])
+  }
+
+  out.columns(rows, [:left, :left, :right, :right])
+}
+
+fn title(stall: Stall, feature: Feature) -> Str {
+  match feature {
+    :piece | :teapot | :second_extra | :third_extra | :fourth_extra =>
+      stall.goods[Int(feature)].title
+    :saturday => "delivery on Saturday"
+    :tonight => "delivery tonight"
+    :half => "paying half next month"
+    :later => "paying it all next month"
+  }
+}
+
+pub fn help(edit out: Page) {
+  out.columns(
+    [
+      ["70", "offer $70 for the terms in A"],
+      ["85 with teapot tonight", "change the terms too: with, without, carry, cash"],
+      ["throw in the teapot", "ask for more at the same price"],
+      ["check 85 with teapot", "see what an offer is worth to you, for free"],
+      ["accept, walk", "take her price, or leave"],
+      ["look, help", "see the stall, or this list"],
+    ],
+    [],
+  )
+}
+
+// The quote that the player can accept, and the time that they have left.
+pub fn standing(edit out: Page, bargain: Bargain) {
+  out.line("  A: {appraisal(bargain, bargain.seller.quote)}")
+  out.line(match bargain.turns_left {
+    0 => "Your patience is gone. Accept, or walk."
+    turns => "You have patience for {turns.with_noun("more turn", "more turns")}."
+  })
+}
+
+pub fn appraisal(bargain: Bargain, offer: Deal) -> Text {
+  gain = offer.buyer_gain(bargain.market.buyer.values)
+  "${offer.price} for {terms_text(bargain.market.stall, offer.terms)} (you {signed(gain)})"
+}
+
+// Uses the words that the player would type.
+pub fn terms_text(stall: Stall, terms: Terms) -> Text {
+  goods = Feature.all.filter(feature => terms.includes(feature) and stall.good(feature) is not none)
+  "{goods.map(good => stall.name(good)).join(" + ")}, {terms.delivery.name}, {terms.payment.name}"
+}
+
+pub fn event(edit out: Page, bargain: Bargain, what: Event) {
+  match what {
+    :countered(reaction) => {
+      out.say(retort(reaction, bargain.turns_left))
+      if bargain.seller.is_restless() { out.say(warning(bargain.turns_left)) }
+      standing(edit out, bargain)
+    }
+    :no_patience => standing(edit out, bargain)
+    :ended(ending) => out.say(farewell(bargain, ending))
+  }
+}
+
+// Goes by the turn, so that she doesn't say the same thing twice running.
+fn retort(reaction: Reaction, turn: Size) -> Str {
+  lines: [Str; 3] = match reaction {
+    :reasonable => [
+      "She sucks her teeth. \"I have a cat to feed, you know.\"",
+      "\"A man was here this morning who offered more. He's coming back.\"",
+      "She counts something on her fingers. \"Not quite, dear.\"",
+    ]
+    :generous => [
+      "Her eyebrows go up. \"Now we're talking. Here's what I can do.\"",
+      "\"I knew you were a person of taste. You move, I move.\"",
+      "She puts down her sandwich. \"Warmer.\"",
+    ]
+    :stubborn => [
+      "\"That's the same offer in a different hat.\" She's annoyed.",
+      "\"I heard you the first time.\" She's annoyed.",
+      "\"If you won't move, why should I?\" She's annoyed.",
+    ]
+    :insulting => [
+      "\"I'd get more for it as firewood!\" She's offended.",
+      "She tells the next stall what you offered. They laugh. She's offended.",
+      "\"Shall I wrap up my shoes for you as well?\" She's offended.",
+    ]
+  }
+
+  lines[turn % 3]
+}
+
+fn warning(turn: Size) -> Text {
+  signs: [Str; 3] = [
+    "She's looking past you for other customers.",
+    "She has started wrapping things in newspaper.",
+    "She's jingling the keys to her van.",
+  ]
+  "{signs[turn % 3]} Her patience is nearly gone."
+}
+
+fn farewell(bargain: Bargain, ending: Ending) -> Text {
+  match ending {
+    :struck(_) =>
+      "\"You're robbing me,\" says {bargain.market.stall.merchant_name}, and shakes on it."
+    :buyer_left => "You walk off into the crowd, and she lets you go."
+    :merchant_left => "\"We're closed.\" She throws a sheet over the stall and goes for tea."
+  }
+}
+
+pub fn mistake(stall: Stall, what: Mistake) -> Text {
+  match what {
+    :unknown_word(word) =>
+      "She doesn't follow \"{printf.replace_control_chars(word)}\". Try look, or help."
+    :bad_price => "A price is a whole number of dollars, from 0 to {deal.max_price}."
+    :two_prices => "One price at a time, please."
+    :no_offer => "Name a price, or something to add or drop. Try help."
+    :needs_piece => "The {stall.name(:piece)} is what you came for, so it stays in the deal."
+  }
+}
