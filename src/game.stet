@@ -2,6 +2,7 @@
 import ./bargain { Bargain, Move }
 import ./command
 import ./deal { Deal }
+import ./debrief
 import ./market { Market }
 import ./narration
 import ./page { Page }
@@ -81,4 +82,5 @@ fn Game.losing_deal(self, move: Move) -> Deal? {
 fn Game.play(edit self, edit out: Page, move: Move) {
   event = @bargain.play(move)
   narration.event(edit out, @bargain, event)
+  if event is :ended(ending) { debrief.tell(edit out, @bargain, ending) }
 }

@@ -1,0 +1,84 @@
+// What's revealed once the bargain is over: both sides' values, and the bargains that they missed.
+import ./bargain { Bargain, Ending }
+import ./deal { Deal, Feature, Gains }
+import ./missed
+import ./narration { terms_text }
+import ./page { Page, signed }
+
+pub fn tell(edit out: Page, bargain: Bargain, ending: Ending) {
+  out.line()
+  out.line("CARDS ON THE TABLE")
+  out.line()
+  values(edit out, bargain)
+  out.line()
+  out.say(
+    "Patience left: you {bargain.turns_left} of {bargain.market.buyer.patience}, "
+      + "{bargain.market.stall.merchant_name} {bargain.seller.patience} of "
+      + "{bargain.market.character.patience}."
+  )
+  out.line()
+  outcomes(edit out, bargain, ending.deal())
+}
+
+fn values(edit out: Page, bargain: Bargain) {
+  stakes = bargain.market.stakes()
+  var rows: List<List<Text>> = [["", "To you", "To her", "To share"]]
+  for feature in Feature.all {
+    yours = stakes.buyer.value(feature)
+    hers = stakes.merchant.value(feature)
+    rows.push([bargain.market.stall.name(feature), "${yours}", "${hers}", signed(yours - hers)])
+  }
+
+  out.columns(rows, [:left, :right, :right, :right])
+}
+
+fn outcomes(edit out: Page, bargain: Bargain, outcome: Deal?) {
+  stakes = bargain.market.stakes()
+  better = missed.worth_showing(stakes, outcome, near: (outcome else bargain.seller.quote).terms)
+  var rows: List<List<Text>> = [["", "You", "Her"], row(bargain, "Result", outcome)]
+  for other in better { rows.push(row(bargain, "Missed", other)) }
+  out.columns(rows, [:left, :right, :right])
+  out.line()
+
+  gains = stakes.gains(outcome)
+  if better.first() is some(best) {
+    lost = stakes.gains(best).joint() - gains.joint()
+    out.say("Between you, you left ${lost} on the table.")
+  } else {
+    out.say("You missed nothing: no other deal helps one of you without hurting the other.")
+  }
+
+  if outcome is not none {
+    out.say(verdict(gains, stakes.gains(better.first() else outcome)))
+  }
+}
+
+fn row(bargain: Bargain, label: Str, outcome: Deal?) -> List<Text> {
+  gains = bargain.market.stakes().gains(outcome)
+  what = match outcome {
+    some(struck) => "${struck.price} for {terms_text(bargain.market.stall, struck.terms)}"
+    none => "no deal"
+  }
+
+  [label, signed(gains.buyer), signed(gains.merchant), what]
+}
+
+// Judges the player by their share of all that the best deal had in it.
+fn verdict(gains: Gains, best: Gains) -> Text {
+  if gains.buyer < 0 {
+    return "You'd have done better to walk away. She'll name a cat after you."
+  }
+
+  if gains.buyer == 0 { return "You broke even, which you could have done at home." }
+
+  percent = gains.buyer * 100 / best.joint()
+  remark = match percent {
+    0..=19 => "She saw you coming."
+    20..=39 => "A respectable tourist."
+    40..=54 => "A regular. She'll nod to you next time."
+    55..=69 => "A shark. The other stalls have been warned."
+    else => "She wonders if you'd like a job."
+  }
+
+  "You took {percent}% of the ${best.joint()} that there was to gain. {remark}"
+}

@@ -1,0 +1,51 @@
+import ./fixtures { offer, sample }
+
+fn told(last: Deal?) -> Text {
+  var played = Bargain(sample), out = Page()
+  event = played.play(if last is some(said) { :offer(said) } else { :walk })
+  :ended(ending) = event else panic("she should have accepted")
+  tell(edit out, played, ending)
+  out.text
+}
+
+test "a deal reveals both sides' values and what was missed" {
+  expect told(offer(100)) == """
+
+    CARDS ON THE TABLE
+
+                To you  To her  To share
+      desk        $110     $60      +$50
+      teapot       $50      $4      +$46
+      lamp         $10     $18       -$8
+      owl          $35     $55      -$20
+      gnome         $6      $3       +$3
+      saturday     $22      $2      +$20
+      tonight      $40      $4      +$36
+      half          $4     $16      -$12
+      later         $7     $30      -$23
+
+    Patience left: you 7 of 8, Dot 5 of 6.
+
+               You   Her
+      Result  +$10  +$40  $100 for desk, carry, cash
+      Missed  +$53  +$82  $153 for desk + teapot + gnome, tonight, cash
+      Missed  +$33  +$63  $127 for desk + teapot, carry, cash
+      Missed  +$28  +$58  $122 for desk, tonight, cash
+
+    Between you, you left $85 on the table.
+    You took 7% of the $135 that there was to gain. She saw you coming.
+
+    """
+}
+
+test "a walkout misses all that there was to gain" {
+  expect told(none).contains("Result   +$0   +$0  no deal")
+  expect told(none).contains("Missed  +$68  +$67  $138 for desk + teapot + gnome, tonight, cash")
+  expect told(none).ends_with("you left $135 on the table.\n")
+}
+
+test "the best terms miss nothing, even at a bad price" {
+  text = told(offer(300, [:teapot, :fourth_extra, :tonight]))
+  expect text.contains("You missed nothing") and not text.contains("Missed")
+  expect text.contains("You'd have done better to walk away")
+}
