@@ -22,14 +22,16 @@ pub fn tell(edit out: Page, bargain: Bargain, ending: Ending) {
 
 fn values(edit out: Page, bargain: Bargain) {
   stakes = bargain.market.stakes()
-  var rows: List<List<Text>> = [["", "To you", "To her", "To share"]]
+  var rows: List<List<Text>> = [["", "To you", "To her", "To share", "Her guess at yours"]]
   for feature in Feature.all {
     yours = stakes.buyer.value(feature)
     hers = stakes.merchant.value(feature)
-    rows.push([bargain.market.stall.name(feature), "${yours}", "${hers}", signed(yours - hers)])
+    guess = bargain.seller.guess.value(feature)
+    name = bargain.market.stall.name(feature)
+    rows.push([name, "${yours}", "${hers}", signed(yours - hers), "${guess}"])
   }
 
-  out.columns(rows, [:left, :right, :right, :right])
+  out.columns(rows, [:left, :right, :right, :right, :right])
 }
 
 fn outcomes(edit out: Page, bargain: Bargain, outcome: Deal?) {

@@ -13,16 +13,16 @@ test "a deal reveals both sides' values and what was missed" {
 
     CARDS ON THE TABLE
 
-                To you  To her  To share
-      desk        $110     $60      +$50
-      teapot       $50      $4      +$46
-      lamp         $10     $18       -$8
-      owl          $35     $55      -$20
-      gnome         $6      $3       +$3
-      saturday     $22      $2      +$20
-      tonight      $40      $4      +$36
-      half          $4     $16      -$12
-      later         $7     $30      -$23
+                To you  To her  To share  Her guess at yours
+      desk        $110     $60      +$50                $123
+      teapot       $50      $4      +$46                 $27
+      lamp         $10     $18       -$8                 $27
+      owl          $35     $55      -$20                 $35
+      gnome         $6      $3       +$3                 $18
+      saturday     $22      $2      +$20                 $12
+      tonight      $40      $4      +$36                 $23
+      half          $4     $16      -$12                 $11
+      later         $7     $30      -$23                 $19
 
     Patience left: you 7 of 8, Dot 5 of 6.
 

@@ -3,9 +3,8 @@ import ./fixtures { offer, sample }
 test "a counteroffer shows what it's worth to the player" {
   var game = Game(sample)
 
-  // It costs her $68, and she asks for 94% of the $88 between that and the tags.
   expect game.respond("80 with teapot, tonight").lines().last_items(2) == [
-    "  A: $150 for desk + teapot, tonight, cash (you +$50)",
+    "  A: $152 for desk + teapot, tonight, cash (you +$48)",
     "You have patience for 7 more turns.",
   ]
 }

@@ -1,6 +1,7 @@
 // How the merchant decides. She's given the stall, her own character and what the buyer says, and
 // never the buyer's values or patience.
-import ./deal { Deal, Feature, Price, Terms }
+import ./belief { Belief }
+import ./deal { Deal, Feature, Price, Terms, Values }
 import ./market { Character, Patience, Stall }
 
 // The percentage that she asks for, of what she thinks there is to be gained.
@@ -8,7 +9,6 @@ type Greed = Int where 0 <= it <= 100
 
 const opening_greed = 100
 const least_greed = 25
-const slack = 15  // She settles for this much less greed than she asks with.
 
 // How an offer strikes her. A stubborn one repeats an earlier one's terms for hardly any more.
 pub table Reaction | patience_cost: Int {
@@ -20,16 +20,22 @@ pub table Reaction | patience_cost: Int {
 
 pub type Answer = accepts | counters(Reaction) | walks_out
 
+// Something that she has just come to think the buyer wants, or doesn't.
+pub data Hunch { feature: Feature, is_wanted: Bool }
+
 pub type Merchant {
   pub readonly character: Character,
   pub readonly patience: Patience,
-  pub readonly quote: Deal,  // Her price for the terms that the buyer last named.
+  pub readonly quote: Deal,    // Her price for the terms that the buyer last named.
+  pub readonly guess: Values,  // What she takes the buyer's values to be.
+  pub readonly hunch: Hunch? = none,
   stall: Stall,
+  belief: Belief,
   greed: Greed = opening_greed,
   quoted: List<Deal> = [],
   heard: List<Deal> = [],
 }
-  claim @quote.merchant_gain(@character.values) >= 0
+  claim @quoted.has(@quote)
   claim every earlier in @quoted { earlier.merchant_gain(@character.values) >= 0 }
   claim every method { @character == old @character }
 
@@ -38,7 +44,9 @@ pub fn Merchant.new(stall: Stall, character: Character) -> Merchant {
 
   price = max(stall.tag(:piece), character.values.value(:piece))
   quote = Deal { terms: Terms {}, price }
-  Merchant { character, patience: character.patience, quote, stall, quoted: [quote] }
+  belief = Belief()
+  guess = belief.guess(stall)
+  Merchant { character, patience: character.patience, quote, guess, stall, belief, quoted: [quote] }
 }
 
 pub fn Merchant.is_restless(self) -> Bool { @patience <= @character.warns_at }
@@ -53,15 +61,28 @@ pub fn Merchant.answer(edit self, offer: Deal) -> Answer {
   }
 
   reaction = @reaction_to(offer)
-  @greed = max(@greed - @softening(offer, reaction), least_greed)
+  softening = @softening(offer, reaction)
+  @greed = max(@greed - softening, least_greed)
   @patience = max(@patience - reaction.patience_cost, 0)
+  @belief.hear_offer(@stall, @heard.last(), offer)
   @heard.push(offer)
+  guess = @belief.guess(@stall)
+  @hunch = largest_change(@guess, guess)
+  @guess = guess
 
-  if offer.price >= @lowest_price(offer.terms) { return :accepts }
+  cost = @character.values.total(offer.terms)
+  profit = @profit_to_ask(offer.terms, softening)
+  if offer.price >= cost + @profit_to_settle_for(profit) { return :accepts }
   if @patience == 0 { return :walks_out }
-  @quote = Deal { terms: offer.terms, price: @price(offer.terms, @greed) }
+  @quote = Deal { terms: offer.terms, price: cost + profit }
   @quoted.push(@quote)
   :counters(reaction)
+}
+
+fn largest_change(before: Values, now: Values) -> Hunch? {
+  feature = try Feature.all.max_by(each => (now.value(each) - before.value(each)).abs())
+  change = now.value(feature) - before.value(feature)
+  if change.abs() >= 6 { Hunch { feature, is_wanted: change > 0 } } else { none }
 }
 
 fn Merchant.reaction_to(self, offer: Deal) -> Reaction {
@@ -80,7 +101,7 @@ fn Merchant.concession(self, offer: Deal) -> Size {
 }
 
 // She answers a concession with one of her own, so creeping up by a few dollars gains little.
-fn Merchant.softening(self, offer: Deal, reaction: Reaction) -> Size {
+fn Merchant.softening(self, offer: Deal, reaction: Reaction) -> Greed {
   match reaction {
     :reasonable | :generous => 6 + min(@concession(offer), 20) / 2
     :stubborn | :insulting => 0
@@ -88,30 +109,35 @@ fn Merchant.softening(self, offer: Deal, reaction: Reaction) -> Size {
 }
 
 // With her patience gone, she'd sooner take a thin profit than lose the sale.
-fn Merchant.lowest_price(self, terms: Terms) -> Price {
-  @price(terms, if @patience == 0 { @greed / 2 } else { max(@greed - slack, 0) })
+fn Merchant.profit_to_settle_for(self, asked: Price) -> Price {
+  if @patience == 0 { asked / 2 } else { asked * 80 / 100 }
 }
 
-// Her own value for the terms plus a markup, but no more than she has ever asked for as much.
-fn Merchant.price(self, terms: Terms, greed: Greed) -> Price {
-  claim result >= @character.values.total(terms)
-  claim if @quote.terms == terms { result <= @quote.price }
+// If what she has learned would put her price up, she comes down slowly from her old one instead.
+fn Merchant.profit_to_ask(self, terms: Terms, softening: Greed) -> Price {
+  claim if @quote.terms == terms { @character.values.total(terms) + result <= @quote.price }
 
-  markup = Feature.all.sum(feature => if terms.includes(feature) { @room(feature) } else { 0 })
-  var price: Price = @character.values.total(terms) + markup * greed / 100
-  if @quote.terms == terms { price = min(price, @quote.price) }
-  for earlier in @quoted {
-    invariant price >= @character.values.total(terms)
+  room = Feature.all.sum(feature => if terms.includes(feature) { @room(feature) } else { 0 })
+  hoped = room * @greed / 100
+  ceiling = @ceiling(terms) else return hoped
+  min(hoped, (ceiling - @character.values.total(terms)) * (100 - softening / 2) / 100)
+}
 
-    proof deal.more_is_worth_more(@character.values, earlier.terms, terms)
-    if earlier.terms.covers(terms) { price = min(price, earlier.price) }
+// The least that she has ever asked for these terms, or for more than these.
+fn Merchant.ceiling(self, terms: Terms) -> Price? {
+  claim if result is some(price) { price >= @character.values.total(terms) }
+  claim if @quote.terms == terms { result is some(price) and price <= @quote.price }
+
+  prove every earlier in @quoted {
+    if earlier.terms.covers(terms) { earlier.price >= @character.values.total(terms) }
+  } by {
+    deal.more_is_worth_more(@character.values, earlier.terms, terms)
   }
 
-  price
+  @quoted.filter(earlier => earlier.terms.covers(terms)).map(earlier => earlier.price).min()
 }
 
 // What she thinks there is to be gained on a feature. She always hopes for something.
 fn Merchant.room(self, feature: Feature) -> deal.Dollars {
-  tag = @stall.tag(feature)
-  max(tag - @character.values.value(feature), tag / 6)
+  max(@guess.value(feature) - @character.values.value(feature), @stall.tag(feature) / 6)
 }

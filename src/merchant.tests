@@ -32,6 +32,13 @@ test "a lowball or a repeat costs double patience, and wins nothing" {
   expect after([offer(50), offer(52)]).greed == after([offer(50)]).greed
 }
 
+test "an eager buyer is noticed, and quoted more" {
+  eager = after([offer(65), offer(110, [:teapot])])
+  coy = after([offer(65), offer(90, [:teapot])])
+  expect eager.hunch == Hunch { feature: :teapot, is_wanted: true }
+  expect eager.greed == coy.greed and eager.quote.price > coy.quote.price
+}
+
 test "with her patience gone, she takes a thin profit or leaves" {
   offers = [offer(45), offer(48), offer(51), offer(54), offer(57)]
   expect after(offers).is_restless()

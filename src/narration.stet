@@ -4,7 +4,7 @@ import ./bargain { Bargain, Ending, Event }
 import ./command { Mistake }
 import ./deal { Deal, Feature, Terms }
 import ./market { Stall }
-import ./merchant { Reaction }
+import ./merchant { Hunch, Reaction }
 import ./page { Page, signed }
 
 pub fn opening(edit out: Page, bargain: Bargain) {
@@ -83,6 +83,7 @@ pub fn event(edit out: Page, bargain: Bargain, what: Event) {
   match what {
     :countered(reaction) => {
       out.say(retort(reaction, bargain.turns_left))
+      if bargain.seller.hunch is some(hunch) { out.say(glance(bargain.market.stall, hunch)) }
       if bargain.seller.is_restless() { out.say(warning(bargain.turns_left)) }
       standing(edit out, bargain)
     }
@@ -117,6 +118,23 @@ fn retort(reaction: Reaction, turn: Size) -> Str {
   }
 
   lines[turn % 3]
+}
+
+fn glance(stall: Stall, hunch: Hunch) -> Text {
+  about = subject(stall, hunch.feature)
+  if hunch.is_wanted {
+    "She gives you a shrewd look. She thinks you're keen on {about}."
+  } else {
+    "She's beginning to doubt that you care much about {about}."
+  }
+}
+
+pub fn subject(stall: Stall, feature: Feature) -> Text {
+  match feature.topic {
+    :delivery => "delivery"
+    :payment => "paying later"
+    :piece | :teapot | :second_extra | :third_extra | :fourth_extra => "the {stall.name(feature)}"
+  }
 }
 
 fn warning(turn: Size) -> Text {

@@ -1,0 +1,109 @@
+// What the merchant believes about the buyer. She keeps a probability for every combination of
+// interests that a buyer could have, and revises them by Bayes' rule after each offer.
+import arrays
+import ./deal { Deal, Dollars, Feature, Terms, Topic, Values }
+import ./market { Interest, Stall }
+
+// One kind of buyer: an interest for each topic.
+type Profile = [Interest; 7]
+
+const profiles: List<Profile> = List.filled_by(3.pow(7), number => numbered_profile(number))
+
+fn numbered_profile(number: Size) -> Profile {
+  arrays.map([1, 3, 9, 27, 81, 243, 729], place => Interest.all[number / place % 3])
+}
+
+// How likely a buyer with each interest is to treat a topic this way, relative to the others.
+table Sign | low: F64 | fair: F64 | high: F64 {
+  added    | 1.0      | 3.0       | 6.0
+  kept     | 1.0      | 1.15      | 1.3
+  ignored  | 1.25     | 1.1       | 1.0
+  dropped  | 5.0      | 2.0       | 1.0
+}
+
+fn Sign.likelihood(self, interest: Interest) -> F64 {
+  match interest {
+    :low => @low
+    :fair => @fair
+    :high => @high
+  }
+}
+
+// The probability of each of `profiles`.
+pub type Belief { chances: List<F64> }
+
+pub fn Belief.new() -> Belief {
+  Belief { chances: List.filled(profiles.size, 1.0 / F64(profiles.size)) }
+}
+
+// Learns from an offer, and from how it differs from the buyer's previous one.
+pub fn Belief.hear_offer(edit self, stall: Stall, previous: Deal?, offer: Deal) {
+  before = previous?.terms else Terms {}
+  signs = Topic.all.map(topic => sign(topic, before, offer.terms))
+  @revise(profile => {
+    values = values_of(stall, profile)
+    var likelihood = price_likelihood(values, previous, offer)
+    for at, each in signs { likelihood *= each.likelihood(profile[at]) }
+    likelihood
+  })
+}
+
+fn sign(topic: Topic, before: Terms, now: Terms) -> Sign {
+  match (touches(before, topic), touches(now, topic)) {
+    (false, true) => :added
+    (true, true) => :kept
+    (false, false) => :ignored
+    (true, false) => :dropped
+  }
+}
+
+fn touches(terms: Terms, topic: Topic) -> Bool {
+  Feature.all.any(feature => feature.topic == topic and terms.includes(feature))
+}
+
+// She expects a buyer to open at about 65% of what the terms are worth to them, to give up about
+// a quarter of what they stand to gain with each concession, and seldom to offer a loss. So a
+// large concession, or a good price for something added, shows a buyer who values it. The tails
+// are long, because buyers play games too.
+fn price_likelihood(values: Values, previous: Deal?, offer: Deal) -> F64 {
+  gain = F64(offer.buyer_gain(values))
+  expected = match previous {
+    some(earlier) => 0.75 * F64(earlier.buyer_gain(values))
+    none => 0.35 * F64(values.total(offer.terms))
+  }
+
+  surprise = (gain - expected) / 15.0
+  (if gain < 0.0 { 0.2 } else { 1.0 }) / (1.0 + surprise * surprise)
+}
+
+fn Belief.revise(edit self, likelihood: fn(Profile) -> F64) {
+  for at, profile in profiles { @chances[at] *= likelihood(profile) }
+  total = @chances.sum()
+  for edit chance in @chances { chance /= total }
+}
+
+fn values_of(stall: Stall, profile: Profile) -> Values {
+  var by_feature: [Dollars; 9] = [0; 9]
+  for feature in Feature.all {
+    percent = profile[Int(feature.topic)].percent(feature.topic)
+    by_feature[Int(feature)] = stall.tag(feature) * percent / 100
+  }
+
+  Values { by_feature }
+}
+
+// The buyer's values, averaged over what she believes.
+pub fn Belief.guess(self, stall: Stall) -> Values {
+  var by_feature: [Dollars; 9] = [0; 9]
+  for feature in Feature.all {
+    var percent = 0.0
+    for at, profile in profiles {
+      percent += @chances[at] * F64(profile[Int(feature.topic)].percent(feature.topic))
+    }
+
+    dollars = (F64(stall.tag(feature)) * percent / 100.0).round()
+    by_feature[Int(feature)] = dollars.to_int() else panic("the chances add up to 1")
+  }
+
+  Values { by_feature }
+}
