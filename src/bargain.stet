@@ -3,7 +3,7 @@ import ./deal { Deal }
 import ./market { Market, Patience }
 import ./merchant { Merchant, Reaction }
 
-pub type Move = offer(Deal) | accept | walk
+pub type Move = offer(Deal) | accept(Deal) | walk
 
 pub type Ending = struck(Deal) | buyer_left | merchant_left
 
@@ -38,18 +38,17 @@ pub fn Bargain.new(market: Market) -> Bargain {
 
 pub fn Bargain.play(edit self, move: Move) -> Event {
   require @ending is none
+  require if move is :accept(quote) { @seller.has_quoted(quote) }
   claim if result is :ended(ending) { @ending == ending } else { @ending is none }
 
   // The buyer is only held to a deal that they offered or accepted.
-  claim if @ending is some(:struck(struck)) {
-    move == :offer(struck) or (move == :accept and struck == old @seller.quote)
-  }
+  claim if @ending is some(:struck(struck)) { move == :offer(struck) or move == :accept(struck) }
 
   claim if @ending == :merchant_left { (old @seller).is_restless() }
 
   match move {
     :offer(offer) => @make_offer(offer)
-    :accept => @end(:struck(@seller.quote))
+    :accept(quote) => @end(:struck(quote))
     :walk => @end(:buyer_left)
   }
 }

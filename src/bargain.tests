@@ -6,7 +6,7 @@ test "a bargain ends by either side's yes, or by either side's leaving" {
   expect bargain.play(:offer(offer(99))) == :ended(:struck(offer(99)))
 
   bargain = Bargain(sample)
-  expect bargain.play(:accept) == :ended(:struck(offer(100)))
+  expect bargain.play(:accept(offer(100))) == :ended(:struck(offer(100)))
 
   bargain = Bargain(sample)
   expect bargain.play(:walk) == :ended(:buyer_left)
@@ -24,7 +24,7 @@ test "a buyer with no patience left can still accept, but can't offer" {
   expect bargain.play(:offer(offer(50))) == :countered(:reasonable)
   expect bargain.play(:offer(offer(500))) == :no_patience
   quote = bargain.seller.quote
-  expect bargain.play(:accept) == :ended(:struck(quote))
+  expect bargain.play(:accept(quote)) == :ended(:struck(quote))
 }
 
 test "the merchant acts the same whatever the buyer's secrets are" (

@@ -5,22 +5,32 @@ import ./market { Stall }
 
 pub type Command = play(Move) | check(Deal) | look | help
 
-pub type Mistake = unknown_word(Text) | bad_price | two_prices | no_offer | needs_piece
+pub type Mistake =
+  | unknown_word(Text)
+  | bad_price
+  | two_prices
+  | no_offer
+  | needs_piece
+  | no_suggestion
 
 // These are skipped, so that an offer can be written as it would be said.
-const filler: [Str] = ["offer", "the", "a", "in", "and", "for", "it", "pay", "deliver", "please"]
+const filler: [Str] = [
+  "offer", "the", "a", "b", "in", "and", "for", "it", "pay", "deliver", "please",
+]
 
-// An offer names only what it changes in the merchant's quote.
-pub fn parse(line: Str, stall: Stall, quote: Deal) -> Command {
+// An offer names only what it changes in the merchant's quote, or in her suggestion if it has a
+// "b".
+pub fn parse(line: Str, stall: Stall, quote: Deal, suggestion: Deal? = none) -> Command {
   spaced = line.lower_ascii().replace(",", " ")
   words = spaced.words().map(word => word.trim_chars(ascii_set("!?"))).filter(word => word != "")
+  base = if words.has("b") { suggestion else fail Mistake.no_suggestion } else { quote }
   match words {
     [] | ["look"] => :look
     ["help"] => :help
-    ["accept"] | ["deal"] => :play(:accept)
+    ["accept" | "deal"] | ["accept" | "deal", "a" | "b"] => :play(:accept(base))
     ["walk"] | ["walk", "away"] => :play(:walk)
-    ["check", ..] => :check(parse_offer(words[1..], stall, quote))
-    else => :play(:offer(parse_offer(words, stall, quote)))
+    ["check", ..] => :check(parse_offer(words[1..], stall, base))
+    else => :play(:offer(parse_offer(words, stall, base)))
   }
 }
 
@@ -28,8 +38,8 @@ pub fn parse(line: Str, stall: Stall, quote: Deal) -> Command {
 // goods, but asks for the delivery.
 type Sense = adding | dropping | dropping_goods
 
-fn parse_offer(words: [Str], stall: Stall, quote: Deal) -> Deal {
-  var terms = quote.terms, price: Price? = none, sense = Sense.adding, is_named = false
+fn parse_offer(words: [Str], stall: Stall, base: Deal) -> Deal {
+  var terms = base.terms, price: Price? = none, sense = Sense.adding, is_named = false
   for word in words {
     if filler.has(word) { continue }
     if sense_of(word) is some(said) {
@@ -48,7 +58,7 @@ fn parse_offer(words: [Str], stall: Stall, quote: Deal) -> Deal {
   }
 
   if not is_named { fail Mistake.no_offer }
-  Deal { terms, price: price else quote.price }
+  Deal { terms, price: price else base.price }
 }
 
 table sense_of(word: Str) -> Sense? {

@@ -24,10 +24,18 @@ test "\"without\" covers the goods after it, and delivery only if that comes fir
 }
 
 test "the other commands" {
-  expect typed(each("accept", "Deal!")) == :play(:accept)
+  expect typed(each("accept", "accept A", "Deal!")) == :play(:accept(quote))
   expect typed(each("walk", "walk away")) == :play(:walk)
   expect typed(each("", "look")) == :look
   expect typed("check 90") == :check(Deal { ..quote, price: 90 })
+}
+
+test "\"b\" starts from her suggestion, if she has made one" {
+  other = offer(120, [:teapot])
+  expect parse("accept b", sample.stall, quote, other) == :play(:accept(other))
+  expect parse("B 100 tonight", sample.stall, quote, other) == offers(100, [:teapot, :tonight])
+  expect parse("accept", sample.stall, quote, other) == :play(:accept(quote))
+  expect typed(each("accept b", "b 100")) fails :no_suggestion
 }
 
 test "a line that might mean something else is refused" {

@@ -74,6 +74,8 @@ pub fn Terms.setting(self, feature: Feature, is_wanted: Bool) -> Terms {
   terms
 }
 
+pub fn Terms.toggling(self, feature: Feature) -> Terms { @setting(feature, not @includes(feature)) }
+
 // One side's values: what it's worth to the buyer to get each feature, or to the merchant to keep
 // it.
 pub data Values { by_feature: [Dollars; 9] }

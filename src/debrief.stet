@@ -11,6 +11,7 @@ pub fn tell(edit out: Page, bargain: Bargain, ending: Ending) {
   out.line()
   values(edit out, bargain)
   out.line()
+  attachments(edit out, bargain)
   out.say(
     "Patience left: you {bargain.turns_left} of {bargain.market.buyer.patience}, "
       + "{bargain.market.stall.merchant_name} {bargain.seller.patience} of "
@@ -32,6 +33,18 @@ fn values(edit out: Page, bargain: Bargain) {
   }
 
   out.columns(rows, [:left, :right, :right, :right, :right])
+}
+
+fn attachments(edit out: Page, bargain: Bargain) {
+  character = bargain.market.character
+  for extra in deal.extras {
+    name = bargain.market.stall.name(extra)
+    if character.feigned == extra {
+      out.say("She was bluffing about the {name}. She found it in a ditch.")
+    } else if character.shown_care(extra) == :great {
+      out.say("She really did love the {name}.")
+    }
+  }
 }
 
 fn outcomes(edit out: Page, bargain: Bargain, outcome: Deal?) {

@@ -24,6 +24,7 @@ test "a deal reveals both sides' values and what was missed" {
       half          $4     $16      -$12                 $11
       later         $7     $30      -$23                 $19
 
+    She really did love the owl.
     Patience left: you 7 of 8, Dot 5 of 6.
 
                You   Her

@@ -18,9 +18,16 @@ pub const sample = Market {
   character: Character {
     values: Values { by_feature: [60, 4, 18, 55, 3, 2, 4, 16, 30] },
     care: [:ordinary, :slight, :ordinary, :great, :slight, :slight, :great],
+    feigned: none,
     patience: 6,
     warns_at: 2,
   },
+}
+
+// The same, but she pretends to love the teapot too.
+pub const bluffing = Market {
+  ..sample,
+  character: Character { ..sample.character, feigned: :teapot },
 }
 
 pub fn offer(price: Price, features: [Feature] = []) -> Deal {

@@ -33,7 +33,8 @@ pub fn Game.respond(edit self, line: Str) -> Text {
   var out = Page()
   doubted = @doubted.take()
   stall = @bargain.market.stall
-  order = command.parse(line, stall, @bargain.seller.quote) catch mistake {
+  suggestion = @bargain.seller.suggestion?.deal
+  order = command.parse(line, stall, @bargain.seller.quote, suggestion) catch mistake {
     out.say(narration.mistake(stall, mistake))
     return out.text
   }
@@ -72,7 +73,7 @@ pub fn Game.abandon(edit self) -> Text {
 fn Game.losing_deal(self, move: Move) -> Deal? {
   proposed = match move {
     :offer(offer) if @bargain.turns_left > 0 => offer
-    :accept => @bargain.seller.quote
+    :accept(quote) => quote
     :offer(_) | :walk => return none
   }
 

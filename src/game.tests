@@ -1,12 +1,20 @@
-import ./fixtures { offer, sample }
+import ./fixtures { bluffing, offer, sample }
 
 test "a counteroffer shows what it's worth to the player" {
   var game = Game(sample)
 
-  expect game.respond("80 with teapot, tonight").lines().last_items(2) == [
+  expect game.respond("80 with teapot, tonight").lines().last_items(3) == [
     "  A: $152 for desk + teapot, tonight, cash (you +$48)",
+    "  B: $162 for desk + teapot + gnome, tonight, cash (you +$44)",
     "You have patience for 7 more turns.",
   ]
+}
+
+test "her suggestion can be accepted" {
+  var game = Game(sample)
+  _ = game.respond("80 with teapot, tonight")
+  _ = game.respond("accept b")
+  expect game.bargain.ending == :struck(offer(162, [:teapot, :fourth_extra, :tonight]))
 }
 
 test "looking, checking and mistakes cost nothing" {
@@ -31,6 +39,14 @@ test "the player is warned before she walks out" {
   expect not game.respond("1").contains("nearly gone")
   expect game.respond("1").contains("nearly gone")
   expect game.respond("1").contains("We're closed")
+}
+
+test "a bluff sounds like a true attachment until the end" {
+  var game = Game(bluffing)
+  expect game.opening().contains("don't go making eyes at the teapot or the owl")
+  ending = game.respond("walk")
+  expect ending.contains("bluffing about the teapot")
+  expect ending.contains("really did love the owl")
 }
 
 test "control characters aren't echoed" {

@@ -82,9 +82,15 @@ pub data Buyer { values: Values, patience: Patience }
 
 pub data Character {
   values: Values,
-  care: [Care; 7],  // by topic
+  care: [Care; 7],    // by topic
+  feigned: Feature?,  // A piece of junk that she pretends to treasure.
   patience: Patience,
   warns_at: Int where 2 <= it <= 3,  // She shows her impatience once this little of it is left.
+}
+
+// How much she lets the buyer believe that she cares.
+pub fn Character.shown_care(self, feature: Feature) -> Care {
+  if @feigned == feature { :great } else { @care[Int(feature.topic)] }
 }
 
 pub data Market { stall: Stall, buyer: Buyer, character: Character }
@@ -131,7 +137,9 @@ fn draw_character(edit rng: Rng, stall: Stall) -> Character {
   care[Int(Topic.delivery)] = Care.all[rng.below(3)]
   care[Int(Topic.payment)] = Care.all[rng.below(3)]
   values = draw_values(edit rng, stall, care.map(level => level.percent))
-  Character { values, care, patience: rng.between(5, 9), warns_at: rng.between(2, 3) }
+  junk = deal.extras.filter(extra => care[Int(extra.topic)] == :slight)
+  feigned = if rng.below(3) == 0 { none } else { rng.choice(junk) }
+  Character { values, care, feigned, patience: rng.between(5, 9), warns_at: rng.between(2, 3) }
 }
 
 // Each value strays a little from its topic's percentage, so a tag never gives one away.

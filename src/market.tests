@@ -9,6 +9,12 @@ test "the stall has the teapot and four other goods" (seed: u64) {
   expect Set.of(names).size == 5
 }
 
+test "she only feigns attachment to junk" (seed: u64) {
+  market = Market(seed)
+  junk = market.character.feigned else return
+  expect market.character.values.value(junk) * 3 < market.stall.tag(junk)
+}
+
 test "every market has a deal that beats walking away" {
   market = Market(u64(each(0..300)))
   expect not missed.worth_showing(market.stakes(), none, Terms {}).is_empty()

@@ -1,8 +1,8 @@
 // How the merchant decides. She's given the stall, her own character and what the buyer says, and
 // never the buyer's values or patience.
 import ./belief { Belief }
-import ./deal { Deal, Feature, Price, Terms, Values }
-import ./market { Character, Patience, Stall }
+import ./deal { Deal, Feature, Price, Terms, Topic, Values }
+import ./market { Care, Character, Patience, Stall }
 
 // The percentage that she asks for, of what she thinks there is to be gained.
 type Greed = Int where 0 <= it <= 100
@@ -23,10 +23,14 @@ pub type Answer = accepts | counters(Reaction) | walks_out
 // Something that she has just come to think the buyer wants, or doesn't.
 pub data Hunch { feature: Feature, is_wanted: Bool }
 
+// Her quote with one feature added or dropped, in a way that she thinks suits them both.
+pub data Suggestion { change: Feature, deal: Deal }
+
 pub type Merchant {
   pub readonly character: Character,
   pub readonly patience: Patience,
-  pub readonly quote: Deal,    // Her price for the terms that the buyer last named.
+  pub readonly quote: Deal,  // Her price for the terms that the buyer last named.
+  pub readonly suggestion: Suggestion? = none,
   pub readonly guess: Values,  // What she takes the buyer's values to be.
   pub readonly hunch: Hunch? = none,
   stall: Stall,
@@ -34,8 +38,10 @@ pub type Merchant {
   greed: Greed = opening_greed,
   quoted: List<Deal> = [],
   heard: List<Deal> = [],
+  suggested: List<Topic> = [],
 }
   claim @quoted.has(@quote)
+  claim if @suggestion is some(other) { @quoted.has(other.deal) }
   claim every earlier in @quoted { earlier.merchant_gain(@character.values) >= 0 }
   claim every method { @character == old @character }
 
@@ -51,13 +57,15 @@ pub fn Merchant.new(stall: Stall, character: Character) -> Merchant {
 
 pub fn Merchant.is_restless(self) -> Bool { @patience <= @character.warns_at }
 
+pub fn Merchant.has_quoted(self, quote: Deal) -> Bool { @quoted.has(quote) }
+
 pub fn Merchant.answer(edit self, offer: Deal) -> Answer {
   claim if result == :accepts { offer.merchant_gain(@character.values) >= 0 }
   claim if result == :walks_out { (old self).is_restless() }
 
-  // She never goes back on her price.
-  claim if offer.terms == old @quote.terms and offer.price >= old @quote.price {
-    result == :accepts
+  // She never goes back on a price.
+  claim every earlier in old @quoted {
+    if offer.terms == earlier.terms and offer.price >= earlier.price { result == :accepts }
   }
 
   reaction = @reaction_to(offer)
@@ -71,12 +79,57 @@ pub fn Merchant.answer(edit self, offer: Deal) -> Answer {
   @guess = guess
 
   cost = @character.values.total(offer.terms)
-  profit = @profit_to_ask(offer.terms, softening)
-  if offer.price >= cost + @profit_to_settle_for(profit) { return :accepts }
+
+  // A bluff raises what she asks but not what she'll take, so it can be called.
+  honest_profit = @profit_to_ask(offer.terms, softening, is_bluffing: false)
+  if offer.price >= cost + @profit_to_settle_for(honest_profit) { return :accepts }
   if @patience == 0 { return :walks_out }
+  profit = @profit_to_ask(offer.terms, softening, is_bluffing: true)
   @quote = Deal { terms: offer.terms, price: cost + profit }
   @quoted.push(@quote)
+  @suggest()
   :counters(reaction)
+}
+
+fn Merchant.suggest(edit self) {
+  @suggestion = none
+  (change, profit) = @sacrifice() else @improvement() else return
+  terms = @quote.terms.toggling(change)
+  hoped = @character.values.total(terms) + profit
+  other = Deal { terms, price: min(hoped, @ceiling(terms) else hoped) }
+  @quoted.push(other)
+  @suggested.push(change.topic)
+  @suggestion = Suggestion { change, deal: other }
+}
+
+// She raises each topic only once, so that she doesn't nag.
+fn Merchant.may_suggest(self, feature: Feature) -> Bool {
+  feature != :piece and not @suggested.has(feature.topic)
+}
+
+// The point of a bluff: late in the day, she throws in her "treasure" at the same price, as if
+// that were a great concession. Returns the junk, and the profit that she'd be left with.
+fn Merchant.sacrifice(self) -> (Feature, Size)? {
+  junk = try @character.feigned
+  if not @is_restless() or not @may_suggest(junk) or @quote.terms.includes(junk) { return none }
+  profit = @quote.merchant_gain(@character.values) - @character.values.value(junk)
+  (junk, try Size.of(profit))
+}
+
+// Returns the change that would do most good, and her profit with a share of that good added.
+fn Merchant.improvement(self) -> (Feature, Size)? {
+  fresh = Feature.all.filter(feature => @may_suggest(feature) and @character.feigned != feature)
+  change = try fresh.max_by(feature => @benefit_of_changing(feature))
+  benefit = @benefit_of_changing(change)
+  if benefit < 4 { return none }
+  (change, @quote.merchant_gain(@character.values) + benefit * @greed / 200)
+}
+
+// What she thinks it would add to the two sides' gains together.
+fn Merchant.benefit_of_changing(self, feature: Feature) -> Int {
+  stakes = deal.Stakes { buyer: @guess, merchant: @character.values }
+  changed = Deal { ..@quote, terms: @quote.terms.toggling(feature) }
+  stakes.gains(changed).joint() - stakes.gains(@quote).joint()
 }
 
 fn largest_change(before: Values, now: Values) -> Hunch? {
@@ -114,10 +167,17 @@ fn Merchant.profit_to_settle_for(self, asked: Price) -> Price {
 }
 
 // If what she has learned would put her price up, she comes down slowly from her old one instead.
-fn Merchant.profit_to_ask(self, terms: Terms, softening: Greed) -> Price {
-  claim if @quote.terms == terms { @character.values.total(terms) + result <= @quote.price }
+fn Merchant.profit_to_ask(self, terms: Terms, softening: Greed, is_bluffing: Bool) -> Price {
+  claim every earlier in @quoted {
+    if earlier.terms == terms { @character.values.total(terms) + result <= earlier.price }
+  }
 
-  room = Feature.all.sum(feature => if terms.includes(feature) { @room(feature) } else { 0 })
+  room = Feature.all.sum(feature => if terms.includes(feature) {
+    @room(feature, is_bluffing)
+  } else {
+    0
+  })
+
   hoped = room * @greed / 100
   ceiling = @ceiling(terms) else return hoped
   min(hoped, (ceiling - @character.values.total(terms)) * (100 - softening / 2) / 100)
@@ -126,7 +186,9 @@ fn Merchant.profit_to_ask(self, terms: Terms, softening: Greed) -> Price {
 // The least that she has ever asked for these terms, or for more than these.
 fn Merchant.ceiling(self, terms: Terms) -> Price? {
   claim if result is some(price) { price >= @character.values.total(terms) }
-  claim if @quote.terms == terms { result is some(price) and price <= @quote.price }
+  claim every earlier in @quoted {
+    if earlier.terms == terms { result is some(price) and price <= earlier.price }
+  }
 
   prove every earlier in @quoted {
     if earlier.terms.covers(terms) { earlier.price >= @character.values.total(terms) }
@@ -138,6 +200,10 @@ fn Merchant.ceiling(self, terms: Terms) -> Price? {
 }
 
 // What she thinks there is to be gained on a feature. She always hopes for something.
-fn Merchant.room(self, feature: Feature) -> deal.Dollars {
-  max(@guess.value(feature) - @character.values.value(feature), @stall.tag(feature) / 6)
+fn Merchant.room(self, feature: Feature, is_bluffing: Bool) -> Price {
+  tag = @stall.tag(feature)
+  cost = @character.values.value(feature)
+  room = max(@guess.value(feature) - cost, tag / 6)
+  if not is_bluffing or @character.feigned != feature { return room }
+  max(room, tag * Care.great.percent / 100 + tag / 6 - cost)
 }

@@ -1,8 +1,8 @@
-import ./fixtures { offer, sample }
+import ./fixtures { bluffing, offer, sample }
 import ./market { Market }
 
-fn after(offers: [Deal]) -> Merchant {
-  var dot = Merchant(sample.stall, sample.character)
+fn after(offers: [Deal], setup: Market = sample) -> Merchant {
+  var dot = Merchant(setup.stall, setup.character)
   for earlier in offers { expect dot.answer(earlier) is :counters(_) }
   dot
 }
@@ -33,10 +33,43 @@ test "a lowball or a repeat costs double patience, and wins nothing" {
 }
 
 test "an eager buyer is noticed, and quoted more" {
-  eager = after([offer(65), offer(110, [:teapot])])
-  coy = after([offer(65), offer(90, [:teapot])])
-  expect eager.hunch == Hunch { feature: :teapot, is_wanted: true }
+  eager = after([offer(65), offer(105, [:tonight])])
+  coy = after([offer(65), offer(89, [:tonight])])
+  expect eager.hunch == Hunch { feature: :tonight, is_wanted: true }
   expect eager.greed == coy.greed and eager.quote.price > coy.quote.price
+}
+
+test "she suggests adding what costs her little, and dropping what costs her much" {
+  expect after([offer(60)]).suggestion?.deal.terms == offer(0, [:teapot]).terms
+  everything = offer(130, [:teapot, :second_extra, :third_extra, :fourth_extra, :tonight])
+  expect after([everything]).suggestion?.deal.terms == everything.terms.setting(:third_extra, false)
+}
+
+test "a suggestion that was passed over isn't made again, but its price still stands" {
+  first = after([offer(60)]).suggestion else panic("she has a teapot to sell")
+  expect after([offer(60), offer(65)]).suggestion?.change != first.change
+  expect answer_after([offer(60), offer(65)], first.deal) == :accepts
+}
+
+test "a bluff raises her price, but can be called" {
+  honest = after([offer(70, [:teapot])]).quote
+  var bluffer = after([offer(70, [:teapot])], bluffing)
+  expect bluffer.quote.price >= honest.price + 10
+
+  bluffer = after([], bluffing)
+  expect bluffer.answer(offer(135, [:teapot])) == answer_after([], offer(135, [:teapot]))
+  bluffer = after([offer(70, [:teapot])], bluffing)
+  expect bluffer.answer(honest) == :accepts
+}
+
+test "she holds her junk back until she's restless, and then throws it in" {
+  offers = [offer(45), offer(48), offer(51), offer(54)]
+  for count in 1..4 {
+    expect after(offers[..count], bluffing).suggestion?.change != :teapot
+  }
+
+  bluffer = after(offers, bluffing)
+  expect bluffer.suggestion?.deal == offer(bluffer.quote.price, [:teapot])
 }
 
 test "with her patience gone, she takes a thin profit or leaves" {

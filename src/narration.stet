@@ -4,7 +4,7 @@ import ./bargain { Bargain, Ending, Event }
 import ./command { Mistake }
 import ./deal { Deal, Feature, Terms }
 import ./market { Stall }
-import ./merchant { Hunch, Reaction }
+import ./merchant { Hunch, Reaction, Suggestion }
 import ./page { Page, signed }
 
 pub fn opening(edit out: Page, bargain: Bargain) {
@@ -20,6 +20,12 @@ pub fn opening(edit out: Page, bargain: Bargain) {
   help(edit out)
   out.line()
   out.say("\"The {stall.name(:piece)}? ${bargain.seller.quote.price}, and that's a gift.\"")
+  dear = deal.extras.filter(extra => bargain.market.character.shown_care(extra) == :great)
+  if not dear.is_empty() {
+    names = dear.map(extra => subject(stall, extra)).join(" or ")
+    out.say("\"And don't go making eyes at {names}. It would break my heart.\"")
+  }
+
   standing(edit out, bargain)
 }
 
@@ -52,16 +58,18 @@ pub fn help(edit out: Page) {
       ["85 with teapot tonight", "change the terms too: with, without, carry, cash"],
       ["throw in the teapot", "ask for more at the same price"],
       ["check 85 with teapot", "see what an offer is worth to you, for free"],
-      ["accept, walk", "take her price, or leave"],
+      ["b 90", "start from her suggestion B, when she makes one"],
+      ["accept, accept b, walk", "take one of her prices, or leave"],
       ["look, help", "see the stall, or this list"],
     ],
     [],
   )
 }
 
-// The quote that the player can accept, and the time that they have left.
+// The quotes that the player can accept, and the time that they have left.
 pub fn standing(edit out: Page, bargain: Bargain) {
   out.line("  A: {appraisal(bargain, bargain.seller.quote)}")
+  if bargain.seller.suggestion is some(other) { out.line("  B: {appraisal(bargain, other.deal)}") }
   out.line(match bargain.turns_left {
     0 => "Your patience is gone. Accept, or walk."
     turns => "You have patience for {turns.with_noun("more turn", "more turns")}."
@@ -84,6 +92,7 @@ pub fn event(edit out: Page, bargain: Bargain, what: Event) {
     :countered(reaction) => {
       out.say(retort(reaction, bargain.turns_left))
       if bargain.seller.hunch is some(hunch) { out.say(glance(bargain.market.stall, hunch)) }
+      if bargain.seller.suggestion is some(other) { out.say(pitch(bargain, other)) }
       if bargain.seller.is_restless() { out.say(warning(bargain.turns_left)) }
       standing(edit out, bargain)
     }
@@ -137,6 +146,23 @@ pub fn subject(stall: Stall, feature: Feature) -> Text {
   }
 }
 
+fn pitch(bargain: Bargain, other: Suggestion) -> Text {
+  stall = bargain.market.stall
+  is_added = other.deal.terms.includes(other.change)
+  match (other.change, is_added) {
+    (:saturday, true) => "\"Or my nephew could drop it round on Saturday.\""
+    (:tonight, true) => "\"Or I could bring it over tonight. It's on my way.\""
+    (:saturday | :tonight, false) => "\"It's the delivery that hurts. Couldn't you carry it?\""
+    (:half, true) => "\"Or pay me half now, if that's easier.\""
+    (:later, true) => "\"Or pay me next month. You have an honest face.\""
+    (:half | :later, false) => "\"I could do better for cash, mind.\""
+    (good, true) if bargain.market.character.shown_care(good) == :great =>
+      "She dabs her eyes. \"Or, heaven forgive me, I could let the {stall.name(good)} go too.\""
+    (good, true) => "\"Or take the {stall.name(good)} too. They belong together.\""
+    (good, false) => "\"Or leave me the {stall.name(good)}, and see how the price drops.\""
+  }
+}
+
 fn warning(turn: Size) -> Text {
   signs: [Str; 3] = [
     "She's looking past you for other customers.",
@@ -162,6 +188,7 @@ pub fn mistake(stall: Stall, what: Mistake) -> Text {
     :bad_price => "A price is a whole number of dollars, from 0 to {deal.max_price}."
     :two_prices => "One price at a time, please."
     :no_offer => "Name a price, or something to add or drop. Try help."
+    :no_suggestion => "She has no suggestion B on the table."
     :needs_piece => "The {stall.name(:piece)} is what you came for, so it stays in the deal."
   }
 }
