@@ -1,9 +1,9 @@
 // One bargain, from the first offer to a deal or a walkout.
-import ./deal { Deal }
+import ./deal { Deal, Feature }
 import ./market { Market, Patience }
 import ./merchant { Merchant, Reaction }
 
-pub type Move = offer(Deal) | accept(Deal) | walk
+pub type Move = offer(Deal) | accept(Deal) | ask(Feature) | walk
 
 pub type Ending = struck(Deal) | buyer_left | merchant_left
 
@@ -12,7 +12,7 @@ pub fn Ending.deal(self) -> Deal? {
 }
 
 // What came of a move.
-pub type Event = countered(Reaction) | no_patience | ended(Ending)
+pub type Event = countered(Reaction) | answered(Feature) | no_patience | ended(Ending)
 
 pub type Bargain {
   pub readonly market: Market,
@@ -49,6 +49,7 @@ pub fn Bargain.play(edit self, move: Move) -> Event {
   match move {
     :offer(offer) => @make_offer(offer)
     :accept(quote) => @end(:struck(quote))
+    :ask(feature) => @ask(feature)
     :walk => @end(:buyer_left)
   }
 }
@@ -61,6 +62,13 @@ fn Bargain.make_offer(edit self, offer: Deal) -> Event {
     :walks_out => @end(:merchant_left)
     :counters(reaction) => :countered(reaction)
   }
+}
+
+fn Bargain.ask(edit self, feature: Feature) -> Event {
+  if @turns_left == 0 { return :no_patience }
+  @turns_left -= 1
+  @seller.hear_question(feature)
+  :answered(feature)
 }
 
 fn Bargain.end(edit self, ending: Ending) -> Event {

@@ -23,6 +23,7 @@ test "a buyer with no patience left can still accept, but can't offer" {
   var bargain = Bargain(Market { ..sample, buyer: Buyer { ..sample.buyer, patience: 1 } })
   expect bargain.play(:offer(offer(50))) == :countered(:reasonable)
   expect bargain.play(:offer(offer(500))) == :no_patience
+  expect bargain.play(:ask(:teapot)) == :no_patience
   quote = bargain.seller.quote
   expect bargain.play(:accept(quote)) == :ended(:struck(quote))
 }

@@ -16,6 +16,7 @@ fn numbered_profile(number: Size) -> Profile {
 // How likely a buyer with each interest is to treat a topic this way, relative to the others.
 table Sign | low: F64 | fair: F64 | high: F64 {
   added    | 1.0      | 3.0       | 6.0
+  asked    | 1.0      | 1.6       | 2.4
   kept     | 1.0      | 1.15      | 1.3
   ignored  | 1.25     | 1.1       | 1.0
   dropped  | 5.0      | 2.0       | 1.0
@@ -46,6 +47,10 @@ pub fn Belief.hear_offer(edit self, stall: Stall, previous: Deal?, offer: Deal) 
     for at, each in signs { likelihood *= each.likelihood(profile[at]) }
     likelihood
   })
+}
+
+pub fn Belief.hear_question(edit self, topic: Topic) {
+  @revise(profile => Sign.asked.likelihood(profile[Int(topic)]))
 }
 
 fn sign(topic: Topic, before: Terms, now: Terms) -> Sign {

@@ -12,6 +12,7 @@ pub type Mistake =
   | no_offer
   | needs_piece
   | no_suggestion
+  | no_subject
 
 // These are skipped, so that an offer can be written as it would be said.
 const filler: [Str] = [
@@ -29,8 +30,18 @@ pub fn parse(line: Str, stall: Stall, quote: Deal, suggestion: Deal? = none) -> 
     ["help"] => :help
     ["accept" | "deal"] | ["accept" | "deal", "a" | "b"] => :play(:accept(base))
     ["walk"] | ["walk", "away"] => :play(:walk)
+    ["ask", ..] => :play(:ask(parse_subject(words[1..], stall)))
     ["check", ..] => :check(parse_offer(words[1..], stall, base))
     else => :play(:offer(parse_offer(words, stall, base)))
+  }
+}
+
+fn parse_subject(words: [Str], stall: Stall) -> Feature {
+  [word] = words.filter(each => each != "about" and each != "the") else fail Mistake.no_subject
+  match word {
+    "delivery" => :tonight
+    "payment" => :later
+    else => stall.feature_named(word) else fail Mistake.unknown_word(word)
   }
 }
 

@@ -27,6 +27,9 @@ test "the other commands" {
   expect typed(each("accept", "accept A", "Deal!")) == :play(:accept(quote))
   expect typed(each("walk", "walk away")) == :play(:walk)
   expect typed(each("", "look")) == :look
+  expect typed(each("ask owl", "ask about the owl?")) == :play(:ask(:third_extra))
+  expect typed("ask about delivery") == :play(:ask(:tonight))
+  expect typed(each("ask", "ask owl lamp")) fails :no_subject
   expect typed("check 90") == :check(Deal { ..quote, price: 90 })
 }
 

@@ -19,6 +19,7 @@ pub const sample = Market {
     values: Values { by_feature: [60, 4, 18, 55, 3, 2, 4, 16, 30] },
     care: [:ordinary, :slight, :ordinary, :great, :slight, :slight, :great],
     feigned: none,
+    misleading: :delivery,
     patience: 6,
     warns_at: 2,
   },

@@ -74,7 +74,7 @@ fn Game.losing_deal(self, move: Move) -> Deal? {
   proposed = match move {
     :offer(offer) if @bargain.turns_left > 0 => offer
     :accept(quote) => quote
-    :offer(_) | :walk => return none
+    :offer(_) | :ask(_) | :walk => return none
   }
 
   if proposed.buyer_gain(@bargain.market.buyer.values) < 0 { proposed } else { none }

@@ -49,6 +49,23 @@ test "a bluff sounds like a true attachment until the end" {
   expect ending.contains("really did love the owl")
 }
 
+test "a question costs a turn and shows interest, and gives a clue to a bluff" {
+  var game = Game(bluffing)
+  expect game.respond("ask about the teapot").contains("thick with dust")
+  expect game.respond("ask about the owl").contains("isn't a speck of dust")
+  expect game.bargain.turns_left == 6 and game.bargain.seller.patience == 6
+  expect game.bargain.seller.guess.value(:teapot) > Bargain(bluffing).seller.guess.value(:teapot)
+}
+
+test "the clue is sometimes wrong" {
+  var game = Game(Market {
+    ..sample,
+    character: market.Character { ..sample.character, misleading: :third_extra },
+  })
+
+  expect game.respond("ask about the owl").contains("thick with dust")
+}
+
 test "control characters aren't echoed" {
   var game = Game(sample)
   expect not game.respond("\u{1b}[2J").contains("\u{1b}")

@@ -84,6 +84,7 @@ pub data Character {
   values: Values,
   care: [Care; 7],    // by topic
   feigned: Feature?,  // A piece of junk that she pretends to treasure.
+  misleading: Topic,  // If this is a good, its look tells the opposite of the truth.
   patience: Patience,
   warns_at: Int where 2 <= it <= 3,  // She shows her impatience once this little of it is left.
 }
@@ -91,6 +92,11 @@ pub data Character {
 // How much she lets the buyer believe that she cares.
 pub fn Character.shown_care(self, feature: Feature) -> Care {
   if @feigned == feature { :great } else { @care[Int(feature.topic)] }
+}
+
+// The buyer's clue to a bluff, which is usually right.
+pub fn Character.looks_neglected(self, feature: Feature) -> Bool {
+  (@feigned == feature) != (@misleading == feature.topic)
 }
 
 pub data Market { stall: Stall, buyer: Buyer, character: Character }
@@ -139,7 +145,15 @@ fn draw_character(edit rng: Rng, stall: Stall) -> Character {
   values = draw_values(edit rng, stall, care.map(level => level.percent))
   junk = deal.extras.filter(extra => care[Int(extra.topic)] == :slight)
   feigned = if rng.below(3) == 0 { none } else { rng.choice(junk) }
-  Character { values, care, feigned, patience: rng.between(5, 9), warns_at: rng.between(2, 3) }
+  misleading = Topic.all[rng.between(1, 5)]
+  Character {
+    values,
+    care,
+    feigned,
+    misleading,
+    patience: rng.between(5, 9),
+    warns_at: rng.between(2, 3),
+  }
 }
 
 // Each value strays a little from its topic's percentage, so a tag never gives one away.

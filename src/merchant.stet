@@ -74,9 +74,7 @@ pub fn Merchant.answer(edit self, offer: Deal) -> Answer {
   @patience = max(@patience - reaction.patience_cost, 0)
   @belief.hear_offer(@stall, @heard.last(), offer)
   @heard.push(offer)
-  guess = @belief.guess(@stall)
-  @hunch = largest_change(@guess, guess)
-  @guess = guess
+  @reconsider()
 
   cost = @character.values.total(offer.terms)
 
@@ -89,6 +87,18 @@ pub fn Merchant.answer(edit self, offer: Deal) -> Answer {
   @quoted.push(@quote)
   @suggest()
   :counters(reaction)
+}
+
+// A question doesn't try her patience, but it does tell her something.
+pub fn Merchant.hear_question(edit self, feature: Feature) {
+  @belief.hear_question(feature.topic)
+  @reconsider()
+}
+
+fn Merchant.reconsider(edit self) {
+  guess = @belief.guess(@stall)
+  @hunch = largest_change(@guess, guess)
+  @guess = guess
 }
 
 fn Merchant.suggest(edit self) {

@@ -57,6 +57,7 @@ pub fn help(edit out: Page) {
       ["70", "offer $70 for the terms in A"],
       ["85 with teapot tonight", "change the terms too: with, without, carry, cash"],
       ["throw in the teapot", "ask for more at the same price"],
+      ["ask about the teapot", "spend a turn to sound her out"],
       ["check 85 with teapot", "see what an offer is worth to you, for free"],
       ["b 90", "start from her suggestion B, when she makes one"],
       ["accept, accept b, walk", "take one of her prices, or leave"],
@@ -94,6 +95,10 @@ pub fn event(edit out: Page, bargain: Bargain, what: Event) {
       if bargain.seller.hunch is some(hunch) { out.say(glance(bargain.market.stall, hunch)) }
       if bargain.seller.suggestion is some(other) { out.say(pitch(bargain, other)) }
       if bargain.seller.is_restless() { out.say(warning(bargain.turns_left)) }
+      standing(edit out, bargain)
+    }
+    :answered(feature) => {
+      out.say(story(bargain, feature))
       standing(edit out, bargain)
     }
     :no_patience => standing(edit out, bargain)
@@ -163,6 +168,39 @@ fn pitch(bargain: Bargain, other: Suggestion) -> Text {
   }
 }
 
+fn story(bargain: Bargain, feature: Feature) -> Text {
+  character = bargain.market.character
+  match (feature.topic, character.shown_care(feature)) {
+    (:piece, _) => "\"I paid good money for it. Not what's on the tag, I grant you.\""
+    (:delivery, :slight) => "\"Delivery? The van goes past your street anyway.\""
+    (:delivery, :ordinary) => "\"It can be done, if somebody pays for the petrol.\""
+    (:delivery, :great) => "\"With my back? And the van making that noise?\""
+    (:payment, :slight) => "\"Money's money. I'm in no hurry for it.\""
+    (:payment, :ordinary) => "\"I'd sooner have it today, but I've waited before.\""
+    (:payment, :great) => "\"The rent on this stall is due at five o'clock.\""
+    (_, :slight) => "\"That? I've packed it and unpacked it every Sunday for six years.\""
+    (_, :ordinary) => "\"Those sell. If you don't take it, somebody will.\""
+    (_, :great) => heirloom(feature, character.looks_neglected(feature))
+  }
+}
+
+// Nothing here may depend on whether she's bluffing, apart from the clue.
+fn heirloom(feature: Feature, looks_neglected: Bool) -> Text {
+  tales: [Str; 4] = [
+    "It came over the mountains with my grandmother, on her lap.",
+    "It was my mother's. It's all that she left me, apart from the knees.",
+    "My Albert gave me that the day we met.",
+    "It's the only thing we saved from the flood.",
+  ]
+  clue = if looks_neglected {
+    "It's thick with dust, and somebody has stood a mug on it."
+  } else {
+    "There isn't a speck of dust on it, and she has moved it out of the sun."
+  }
+
+  "\"{tales[Int(feature) % 4]}\" {clue}"
+}
+
 fn warning(turn: Size) -> Text {
   signs: [Str; 3] = [
     "She's looking past you for other customers.",
@@ -189,6 +227,7 @@ pub fn mistake(stall: Stall, what: Mistake) -> Text {
     :two_prices => "One price at a time, please."
     :no_offer => "Name a price, or something to add or drop. Try help."
     :no_suggestion => "She has no suggestion B on the table."
+    :no_subject => "Ask about one thing: a good, delivery or payment."
     :needs_piece => "The {stall.name(:piece)} is what you came for, so it stays in the deal."
   }
 }
