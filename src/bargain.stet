@@ -3,7 +3,8 @@ import ./deal { Deal, Feature }
 import ./market { Market, Patience }
 import ./merchant { Merchant, Reaction }
 
-pub type Move = offer(Deal) | accept(Deal) | ask(Feature) | walk
+// The merchant may call back a buyer who walks, but not one who quits.
+pub type Move = offer(Deal) | accept(Deal) | ask(Feature) | walk | quit
 
 pub type Ending = struck(Deal) | buyer_left | merchant_left
 
@@ -12,12 +13,13 @@ pub fn Ending.deal(self) -> Deal? {
 }
 
 // What came of a move.
-pub type Event = countered(Reaction) | answered(Feature) | no_patience | ended(Ending)
+pub type Event = countered(Reaction) | answered(Feature) | called_back | too_late | ended(Ending)
 
 pub type Bargain {
   pub readonly market: Market,
   pub readonly seller: Merchant,
-  pub readonly turns_left: Patience,  // the buyer's
+  pub readonly turns_left: Patience,        // the buyer's
+  pub readonly is_last_word: Bool = false,  // She has called the buyer back.
   pub readonly ending: Ending? = none,
 }
   // The merchant plays by the values that will be revealed, and nobody's ever change.
@@ -36,6 +38,8 @@ pub fn Bargain.new(market: Market) -> Bargain {
   Bargain { market, seller, turns_left: market.buyer.patience }
 }
 
+pub fn Bargain.can_haggle(self) -> Bool { @turns_left > 0 and not @is_last_word }
+
 pub fn Bargain.play(edit self, move: Move) -> Event {
   require @ending is none
   require if move is :accept(quote) { @seller.has_quoted(quote) }
@@ -50,12 +54,13 @@ pub fn Bargain.play(edit self, move: Move) -> Event {
     :offer(offer) => @make_offer(offer)
     :accept(quote) => @end(:struck(quote))
     :ask(feature) => @ask(feature)
-    :walk => @end(:buyer_left)
+    :walk => @walk()
+    :quit => @end(:buyer_left)
   }
 }
 
 fn Bargain.make_offer(edit self, offer: Deal) -> Event {
-  if @turns_left == 0 { return :no_patience }
+  if not @can_haggle() { return :too_late }
   @turns_left -= 1
   match @seller.answer(offer) {
     :accepts => @end(:struck(offer))
@@ -65,10 +70,16 @@ fn Bargain.make_offer(edit self, offer: Deal) -> Event {
 }
 
 fn Bargain.ask(edit self, feature: Feature) -> Event {
-  if @turns_left == 0 { return :no_patience }
+  if not @can_haggle() { return :too_late }
   @turns_left -= 1
   @seller.hear_question(feature)
   :answered(feature)
+}
+
+fn Bargain.walk(edit self) -> Event {
+  if not @seller.chase() { return @end(:buyer_left) }
+  @is_last_word = true
+  :called_back
 }
 
 fn Bargain.end(edit self, ending: Ending) -> Event {

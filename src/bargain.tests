@@ -22,10 +22,34 @@ test "a bargain ends by either side's yes, or by either side's leaving" {
 test "a buyer with no patience left can still accept, but can't offer" {
   var bargain = Bargain(Market { ..sample, buyer: Buyer { ..sample.buyer, patience: 1 } })
   expect bargain.play(:offer(offer(50))) == :countered(:reasonable)
-  expect bargain.play(:offer(offer(500))) == :no_patience
-  expect bargain.play(:ask(:teapot)) == :no_patience
+  expect bargain.play(:offer(offer(500))) == :too_late
+  expect bargain.play(:ask(:teapot)) == :too_late
   quote = bargain.seller.quote
   expect bargain.play(:accept(quote)) == :ended(:struck(quote))
+}
+
+fn haggled(setup: Market, prices: [deal.Price]) -> Bargain {
+  var bargain = Bargain(setup)
+  for price in prices { expect bargain.play(:offer(offer(price))) is :countered(_) }
+  bargain
+}
+
+test "she calls a serious buyer back once, to split the difference" {
+  var bargain = haggled(sample, [55, 65])
+  asked = bargain.seller.quote.price
+  expect bargain.play(:walk) == :called_back
+  expect bargain.seller.quote == offer((65 + asked) / 2)
+  expect bargain.play(:offer(offer(70))) == :too_late
+  expect bargain.play(:walk) == :ended(:buyer_left)
+}
+
+test "she lets anyone else go" {
+  proud = Market { ..sample, character: market.Character { ..sample.character, chases: false } }
+  var bargain = each(haggled(sample, [65]), haggled(sample, [50, 59]), haggled(proud, [55, 65]))
+  expect bargain.play(:walk) == :ended(:buyer_left)
+
+  bargain = haggled(sample, [55, 65])
+  expect bargain.play(:quit) == :ended(:buyer_left)
 }
 
 test "the merchant acts the same whatever the buyer's secrets are" (

@@ -30,6 +30,7 @@ pub fn parse(line: Str, stall: Stall, quote: Deal, suggestion: Deal? = none) -> 
     ["help"] => :help
     ["accept" | "deal"] | ["accept" | "deal", "a" | "b"] => :play(:accept(base))
     ["walk"] | ["walk", "away"] => :play(:walk)
+    ["quit"] => :play(:quit)
     ["ask", ..] => :play(:ask(parse_subject(words[1..], stall)))
     ["check", ..] => :check(parse_offer(words[1..], stall, base))
     else => :play(:offer(parse_offer(words, stall, base)))

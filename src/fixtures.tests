@@ -13,6 +13,7 @@ pub const sample = Market {
       Good { name: "owl", title: "stuffed owl", tag: 40 },
       Good { name: "gnome", title: "scowling gnome", tag: 20 },
     ],
+    is_quiet: true,
   },
   buyer: Buyer { values: Values { by_feature: [110, 50, 10, 35, 6, 22, 40, 4, 7] }, patience: 8 },
   character: Character {
@@ -20,6 +21,7 @@ pub const sample = Market {
     care: [:ordinary, :slight, :ordinary, :great, :slight, :slight, :great],
     feigned: none,
     misleading: :delivery,
+    chases: true,
     patience: 6,
     warns_at: 2,
   },

@@ -66,15 +66,15 @@ pub fn Game.abandon(edit self) -> Text {
   require not @is_over()
 
   var out = Page()
-  @play(edit out, :walk)
+  @play(edit out, :quit)
   out.text
 }
 
 fn Game.losing_deal(self, move: Move) -> Deal? {
   proposed = match move {
-    :offer(offer) if @bargain.turns_left > 0 => offer
+    :offer(offer) if @bargain.can_haggle() => offer
     :accept(quote) => quote
-    :offer(_) | :ask(_) | :walk => return none
+    :offer(_) | :ask(_) | :walk | :quit => return none
   }
 
   if proposed.buyer_gain(@bargain.market.buyer.values) < 0 { proposed } else { none }

@@ -14,7 +14,7 @@ test "a stall's number plays it again" with scenarios {
 
 test "the end of the input is a walkout" with scenarios {
   with_tool(() => {
-    expect run_command("--seed 1") == run_command("--seed 1", input: "walk\n")
+    expect run_command("--seed 1") == run_command("--seed 1", input: "quit\n")
   })
 }
 

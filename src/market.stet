@@ -35,7 +35,7 @@ const merchant_names: [Text] = [
 ]
 
 // What both sides can see. `goods` is in the order of the first five features.
-pub data Stall { merchant_name: Text, goods: [Good; 5] }
+pub data Stall { merchant_name: Text, goods: [Good; 5], is_quiet: Bool }
 
 pub fn Stall.good(self, feature: Feature) -> read Good? { @goods.get(Int(feature)) }
 
@@ -85,6 +85,7 @@ pub data Character {
   care: [Care; 7],    // by topic
   feigned: Feature?,  // A piece of junk that she pretends to treasure.
   misleading: Topic,  // If this is a good, its look tells the opposite of the truth.
+  chases: Bool,       // Whether she'll call a serious buyer back.
   patience: Patience,
   warns_at: Int where 2 <= it <= 3,  // She shows her impatience once this little of it is left.
 }
@@ -117,7 +118,8 @@ fn draw_stall(edit rng: Rng) -> Stall {
   merchant_name = merchant_names[rng.below(merchant_names.size)]
   piece = pieces[rng.below(pieces.size)]
   others = rng.sample(oddments, 3)
-  Stall { merchant_name, goods: [piece, teapot, others[0], others[1], others[2]] }
+  is_quiet = rng.below(2) == 0
+  Stall { merchant_name, goods: [piece, teapot, others[0], others[1], others[2]], is_quiet }
 }
 
 // Interests are dealt from a fixed hand, so that there's always something to want and to spare.
@@ -151,6 +153,7 @@ fn draw_character(edit rng: Rng, stall: Stall) -> Character {
     care,
     feigned,
     misleading,
+    chases: rng.below(4) < if stall.is_quiet { 3 } else { 1 },
     patience: rng.between(5, 9),
     warns_at: rng.between(2, 3),
   }

@@ -39,6 +39,7 @@ pub type Merchant {
   quoted: List<Deal> = [],
   heard: List<Deal> = [],
   suggested: List<Topic> = [],
+  has_chased: Bool = false,
 }
   claim @quoted.has(@quote)
   claim if @suggestion is some(other) { @quoted.has(other.deal) }
@@ -87,6 +88,20 @@ pub fn Merchant.answer(edit self, offer: Deal) -> Answer {
   @quoted.push(@quote)
   @suggest()
   :counters(reaction)
+}
+
+// Returns true if she calls a departing buyer back, to split the difference. She does that at most
+// once, and only for a buyer who has haggled, and whose last offer covered her costs.
+pub fn Merchant.chase(edit self) -> Bool {
+  if not @character.chases or @has_chased { return false }
+  [.., _, last] = @heard else return false
+  if last.price < @character.values.total(@quote.terms) { return false }
+
+  @quote = Deal { terms: @quote.terms, price: (last.price + @quote.price) / 2 }
+  @quoted.push(@quote)
+  @suggestion = none
+  @has_chased = true
+  true
 }
 
 // A question doesn't try her patience, but it does tell her something.

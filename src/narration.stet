@@ -19,6 +19,13 @@ pub fn opening(edit out: Page, bargain: Bargain) {
   out.line()
   help(edit out)
   out.line()
+  out.say(
+    if stall.is_quiet {
+      "The market is quiet. If you haggle and then walk, she may well call you back."
+    } else {
+      "The market is packed. If you walk, she's unlikely to call you back."
+    }
+  )
   out.say("\"The {stall.name(:piece)}? ${bargain.seller.quote.price}, and that's a gift.\"")
   dear = deal.extras.filter(extra => bargain.market.character.shown_care(extra) == :great)
   if not dear.is_empty() {
@@ -60,8 +67,8 @@ pub fn help(edit out: Page) {
       ["ask about the teapot", "spend a turn to sound her out"],
       ["check 85 with teapot", "see what an offer is worth to you, for free"],
       ["b 90", "start from her suggestion B, when she makes one"],
-      ["accept, accept b, walk", "take one of her prices, or leave"],
-      ["look, help", "see the stall, or this list"],
+      ["accept, accept b, walk", "take one of her prices, or turn to go"],
+      ["look, help, quit", "see the stall or this list, or stop at once"],
     ],
     [],
   )
@@ -72,6 +79,7 @@ pub fn standing(edit out: Page, bargain: Bargain) {
   out.line("  A: {appraisal(bargain, bargain.seller.quote)}")
   if bargain.seller.suggestion is some(other) { out.line("  B: {appraisal(bargain, other.deal)}") }
   out.line(match bargain.turns_left {
+    _ if bargain.is_last_word => "That's her last word. Accept, or walk."
     0 => "Your patience is gone. Accept, or walk."
     turns => "You have patience for {turns.with_noun("more turn", "more turns")}."
   })
@@ -101,7 +109,11 @@ pub fn event(edit out: Page, bargain: Bargain, what: Event) {
       out.say(story(bargain, feature))
       standing(edit out, bargain)
     }
-    :no_patience => standing(edit out, bargain)
+    :called_back => {
+      out.say("You're three stalls away when she shouts. \"Wait! We'll split the difference.\"")
+      standing(edit out, bargain)
+    }
+    :too_late => standing(edit out, bargain)
     :ended(ending) => out.say(farewell(bargain, ending))
   }
 }
