@@ -45,7 +45,12 @@ test "she calls a serious buyer back once, to split the difference" {
 
 test "she lets anyone else go" {
   proud = Market { ..sample, character: market.Character { ..sample.character, chases: false } }
-  var bargain = each(haggled(sample, [65]), haggled(sample, [50, 59]), haggled(proud, [55, 65]))
+  var bargain = each(
+    haggled(sample, [65]),
+    haggled(sample, [50, 59]),
+    haggled(sample, [55, 65, 1]),
+    haggled(proud, [55, 65]),
+  )
   expect bargain.play(:walk) == :ended(:buyer_left)
 
   bargain = haggled(sample, [55, 65])

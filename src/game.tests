@@ -4,8 +4,8 @@ test "a counteroffer shows what it's worth to the player" {
   var game = Game(sample)
 
   expect game.respond("80 with teapot, tonight").lines().last_items(3) == [
-    "  A: $152 for desk + teapot, tonight, cash (you +$48)",
-    "  B: $162 for desk + teapot + gnome, tonight, cash (you +$44)",
+    "  A: $155 for desk + teapot, tonight, cash (you +$45)",
+    "  B: $165 for desk + teapot + gnome, tonight, cash (you +$41)",
     "You have patience for 7 more turns.",
   ]
 }
@@ -14,7 +14,7 @@ test "her suggestion can be accepted" {
   var game = Game(sample)
   _ = game.respond("80 with teapot, tonight")
   _ = game.respond("accept b")
-  expect game.bargain.ending == :struck(offer(162, [:teapot, :fourth_extra, :tonight]))
+  expect game.bargain.ending == :struck(offer(165, [:teapot, :fourth_extra, :tonight]))
 }
 
 test "looking, checking and mistakes cost nothing" {

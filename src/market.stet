@@ -153,7 +153,7 @@ fn draw_character(edit rng: Rng, stall: Stall) -> Character {
     care,
     feigned,
     misleading,
-    chases: rng.below(4) < if stall.is_quiet { 3 } else { 1 },
+    chases: rng.below(100) < if stall.is_quiet { 85 } else { 25 },
     patience: rng.between(5, 9),
     warns_at: rng.between(2, 3),
   }

@@ -4,11 +4,13 @@ import ./belief { Belief }
 import ./deal { Deal, Feature, Price, Terms, Topic, Values }
 import ./market { Care, Character, Patience, Stall }
 
-// The percentage that she asks for, of what she thinks there is to be gained.
-type Greed = Int where 0 <= it <= 100
+// The percentage that she asks for, of what she thinks there is to be gained. Insults can push it
+// past 100.
+type Greed = Int where 0 <= it <= most_greed
 
 const opening_greed = 100
 const least_greed = 25
+const most_greed = 130
 
 // How an offer strikes her. A stubborn one repeats an earlier one's terms for hardly any more.
 pub table Reaction | patience_cost: Int {
@@ -39,7 +41,7 @@ pub type Merchant {
   quoted: List<Deal> = [],
   heard: List<Deal> = [],
   suggested: List<Topic> = [],
-  has_chased: Bool = false,
+  may_chase: Bool = true,
 }
   claim @quoted.has(@quote)
   claim if @suggestion is some(other) { @quoted.has(other.deal) }
@@ -73,15 +75,23 @@ pub fn Merchant.answer(edit self, offer: Deal) -> Answer {
   softening = @softening(offer, reaction)
   @greed = max(@greed - softening, least_greed)
   @patience = max(@patience - reaction.patience_cost, 0)
-  @belief.hear_offer(@stall, @heard.last(), offer)
-  @heard.push(offer)
+
+  // She doesn't believe an insult, so it neither misleads her nor sets up an easy concession.
+  if reaction == :insulting {
+    @greed = min(@greed + 15, most_greed)
+    @may_chase = false
+  } else {
+    @belief.hear_offer(@stall, @heard.last(), offer)
+    @heard.push(offer)
+  }
+
   @reconsider()
 
   cost = @character.values.total(offer.terms)
 
   // A bluff raises what she asks but not what she'll take, so it can be called.
   honest_profit = @profit_to_ask(offer.terms, softening, is_bluffing: false)
-  if offer.price >= cost + @profit_to_settle_for(honest_profit) { return :accepts }
+  if offer.price >= cost + @profit_to_settle_for(honest_profit, reaction) { return :accepts }
   if @patience == 0 { return :walks_out }
   profit = @profit_to_ask(offer.terms, softening, is_bluffing: true)
   @quote = Deal { terms: offer.terms, price: cost + profit }
@@ -91,16 +101,16 @@ pub fn Merchant.answer(edit self, offer: Deal) -> Answer {
 }
 
 // Returns true if she calls a departing buyer back, to split the difference. She does that at most
-// once, and only for a buyer who has haggled, and whose last offer covered her costs.
+// once, and only for a buyer who has haggled politely, and whose last offer covered her costs.
 pub fn Merchant.chase(edit self) -> Bool {
-  if not @character.chases or @has_chased { return false }
+  if not @character.chases or not @may_chase { return false }
   [.., _, last] = @heard else return false
   if last.price < @character.values.total(@quote.terms) { return false }
 
   @quote = Deal { terms: @quote.terms, price: (last.price + @quote.price) / 2 }
   @quoted.push(@quote)
   @suggestion = none
-  @has_chased = true
+  @may_chase = false
   true
 }
 
@@ -164,12 +174,22 @@ fn largest_change(before: Values, now: Values) -> Hunch? {
 }
 
 fn Merchant.reaction_to(self, offer: Deal) -> Reaction {
-  if offer.price * 100 < @character.values.total(offer.terms) * 70 { return :insulting }
-  if @heard.any(earlier => earlier.terms == offer.terms and offer.price < earlier.price + 3) {
-    return :stubborn
-  }
+  if @is_insulting(offer) { return :insulting }
+  if @heard.any(earlier => @is_creeping(earlier, offer)) { return :stubborn }
 
   if @concession(offer) >= 12 { :generous } else { :reasonable }
+}
+
+fn Merchant.is_insulting(self, offer: Deal) -> Bool {
+  tags =
+    Feature.all.sum(feature => if offer.terms.includes(feature) { @stall.tag(feature) } else { 0 })
+  offer.price * 2 < tags or offer.price * 100 < @character.values.total(offer.terms) * 70
+}
+
+// On the terms that she has quoted, she expects the buyer to close an eighth of the gap.
+fn Merchant.is_creeping(self, earlier: Deal, offer: Deal) -> Bool {
+  gap = if offer.terms == @quote.terms { @quote.price - earlier.price } else { 0 }
+  earlier.terms == offer.terms and offer.price < earlier.price + max(gap / 8, 3)
 }
 
 // How much better the offer is for her than the best one before it.
@@ -181,14 +201,14 @@ fn Merchant.concession(self, offer: Deal) -> Size {
 // She answers a concession with one of her own, so creeping up by a few dollars gains little.
 fn Merchant.softening(self, offer: Deal, reaction: Reaction) -> Greed {
   match reaction {
-    :reasonable | :generous => 6 + min(@concession(offer), 20) / 2
+    :reasonable | :generous => 3 + min(@concession(offer), 20)
     :stubborn | :insulting => 0
   }
 }
 
-// With her patience gone, she'd sooner take a thin profit than lose the sale.
-fn Merchant.profit_to_settle_for(self, asked: Price) -> Price {
-  if @patience == 0 { asked / 2 } else { asked * 80 / 100 }
+// With her patience gone, she'd sooner take a thin profit than lose a polite buyer.
+fn Merchant.profit_to_settle_for(self, asked: Price, reaction: Reaction) -> Price {
+  if @patience == 0 and reaction is :reasonable | :generous { asked / 2 } else { asked * 80 / 100 }
 }
 
 // If what she has learned would put her price up, she comes down slowly from her old one instead.
@@ -228,7 +248,7 @@ fn Merchant.ceiling(self, terms: Terms) -> Price? {
 fn Merchant.room(self, feature: Feature, is_bluffing: Bool) -> Price {
   tag = @stall.tag(feature)
   cost = @character.values.value(feature)
-  room = max(@guess.value(feature) - cost, tag / 6)
+  room = max(@guess.value(feature) - cost, tag / 4)
   if not is_bluffing or @character.feigned != feature { return room }
-  max(room, tag * Care.great.percent / 100 + tag / 6 - cost)
+  max(room, tag * Care.great.percent / 100 + tag / 4 - cost)
 }

@@ -22,14 +22,21 @@ test "she accepts a little less than she asks" {
 }
 
 test "a lowball or a repeat costs double patience, and wins nothing" {
-  expect answer_after([], offer(41)) == :counters(:insulting)
-  expect answer_after([], offer(42)) == :counters(:reasonable)
-  expect answer_after([offer(50)], offer(52)) == :counters(:stubborn)
-  expect answer_after([offer(50)], offer(53)) == :counters(:reasonable)
+  expect answer_after([], offer(49)) == :counters(:insulting)
+  expect answer_after([], offer(50)) == :counters(:reasonable)
+  expect answer_after([], offer(80, [:third_extra])) == :counters(:insulting)  // It costs her $115.
+  expect answer_after([], offer(81, [:third_extra])) == :counters(:reasonable)
+  expect answer_after([offer(50)], offer(53)) == :counters(:stubborn)
+  expect answer_after([offer(50)], offer(56)) == :counters(:reasonable)
   expect answer_after([offer(50)], offer(62)) == :counters(:generous)
   expect after([offer(41)]).patience == 4
   expect after([offer(50), offer(52)]).patience == 3
   expect after([offer(50), offer(52)]).greed == after([offer(50)]).greed
+}
+
+test "an insult hardens her, and tells her nothing" {
+  expect after([offer(10)]).greed > after([]).greed
+  expect after([offer(10)]).guess == after([]).guess
 }
 
 test "an eager buyer is noticed, and quoted more" {
@@ -63,7 +70,7 @@ test "a bluff raises her price, but can be called" {
 }
 
 test "she holds her junk back until she's restless, and then throws it in" {
-  offers = [offer(45), offer(48), offer(51), offer(54)]
+  offers = [offer(50), offer(56), offer(60), offer(64)]
   for count in 1..4 {
     expect after(offers[..count], bluffing).suggestion?.change != :teapot
   }
@@ -73,10 +80,10 @@ test "she holds her junk back until she's restless, and then throws it in" {
 }
 
 test "with her patience gone, she takes a thin profit or leaves" {
-  offers = [offer(45), offer(48), offer(51), offer(54), offer(57)]
+  offers = [offer(50), offer(56), offer(60), offer(64), offer(67)]
   expect after(offers).is_restless()
   expect answer_after(offers, offer(75)) == :accepts
-  expect answer_after(offers, offer(60)) == :walks_out
+  expect answer_after(offers, offer(68)) == :walks_out
 }
 
 test "she never takes a loss, or asks more for the same terms" (
