@@ -81,6 +81,7 @@ fn Game.losing_deal(self, move: Move) -> Deal? {
 }
 
 fn Game.play(edit self, edit out: Page, move: Move) {
+  // allow(slow-guard): it checks the few prices that she has quoted, once for each move.
   event = @bargain.play(move)
   narration.event(edit out, @bargain, event)
   if event is :ended(ending) { debrief.tell(edit out, @bargain, ending) }

@@ -12,3 +12,28 @@ expect_text 'shakes on it'
 printf '\377\376\nwalk' | "$PROGRAM" --seed 1 > out
 expect_text "She doesn't follow"
 expect_text 'You walk off'
+
+# It answers each line before it's given the next.
+mkfifo keys
+"$PROGRAM" --seed 1 < keys > out &
+exec 3> keys
+echo 'check 1' >&3
+tries=0
+until grep -qF '$1 for' out; do
+  tries=$((tries + 1))
+  [ "$tries" -lt 200 ] || { echo "no answer while the input was still open"; exit 1; }
+  sleep 0.1
+done
+exec 3>&-
+wait $!
+expect_text 'CARDS ON THE TABLE'
+
+# Neither very many lines nor very long ones hold it up.
+{
+  yes look | head -n 20000
+  yes 'with teapot' | head -n 200000 | tr '\n' ' '
+  echo
+  head -c 5000000 /dev/zero | tr '\0' x
+  echo
+} | "$PROGRAM" --seed 18446744073709551615 > out
+expect_text 'CARDS ON THE TABLE'
