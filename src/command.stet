@@ -9,7 +9,7 @@ pub type Mistake =
   | unknown_word(Text)
   | bad_price
   | two_prices
-  | no_offer
+  | needs_price
   | needs_piece
   | no_suggestion
   | no_subject
@@ -51,7 +51,7 @@ fn parse_subject(words: [Str], stall: Stall) -> Feature {
 type Sense = adding | dropping | dropping_goods
 
 fn parse_offer(words: [Str], stall: Stall, base: Deal) -> Deal {
-  var terms = base.terms, price: Price? = none, sense = Sense.adding, is_named = false
+  var terms = base.terms, price: Price? = none, sense = Sense.adding
   for word in words {
     if filler.has(word) { continue }
     if sense_of(word) is some(said) {
@@ -59,7 +59,6 @@ fn parse_offer(words: [Str], stall: Stall, base: Deal) -> Deal {
       continue
     }
 
-    is_named = true
     if word[0] is '$' | '0'..='9' {
       if price is not none { fail Mistake.two_prices }
       price = parse_price(word) else fail Mistake.bad_price
@@ -69,8 +68,15 @@ fn parse_offer(words: [Str], stall: Stall, base: Deal) -> Deal {
     }
   }
 
-  if not is_named { fail Mistake.no_offer }
+  // Otherwise "without the lamp" would offer her full price for less, and she'd snap it up.
+  if price is none and not asks_for_more(terms, base.terms) { fail Mistake.needs_price }
   Deal { terms, price: price else base.price }
+}
+
+fn asks_for_more(terms: Terms, base: Terms) -> Bool {
+  deal.extras.any(extra => terms.includes(extra) and not base.includes(extra))
+    or Int(terms.delivery) > Int(base.delivery)
+    or Int(terms.payment) > Int(base.payment)
 }
 
 table sense_of(word: Str) -> Sense? {

@@ -18,7 +18,7 @@ test "an offer changes only what it names" {
 
 test "\"without\" covers the goods after it, and delivery only if that comes first" {
   expect typed("without the lamp and owl, deliver tonight") == offers(150, [:tonight, :half])
-  expect typed("no saturday") == offers(150, [:second_extra, :third_extra, :half])
+  expect typed("150 no saturday") == offers(150, [:second_extra, :third_extra, :half])
   expect typed("drop the lamp and owl and throw in the teapot")
     == offers(150, [:teapot, :saturday, :half])
 }
@@ -45,7 +45,8 @@ test "\"b\" starts from her suggestion, if she has made one" {
 test "a line that might mean something else is refused" {
   expect typed(each("80.50", "$", "8o", "1000001", "99999999999999999999999")) fails :bad_price
   expect typed(each("80 90", "1,000")) fails :two_prices
-  expect typed(each("offer", "no", "-", "check")) fails :no_offer
+  expect typed(each("offer", "no", "-", "check")) fails :needs_price
+  expect typed(each("without the lamp", "throw in the lamp", "carry", "cash")) fails :needs_price
   expect typed("80 without the desk") fails :needs_piece
   expect typed(each("-5", "+5", "accept 80", "80 teapott", "no cash", "é")) fails :unknown_word(_)
   expect typed("1000000") == :play(:offer(Deal { ..quote, price: 1_000_000 }))

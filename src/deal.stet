@@ -23,6 +23,7 @@ pub table Feature | topic: Topic {
 
 pub const extras: [Feature; 4] = [:teapot, :second_extra, :third_extra, :fourth_extra]
 
+// Each is in order of what it gives the buyer.
 pub type Delivery = carry | saturday | tonight
 pub type Payment = cash | half | later
 

@@ -25,6 +25,14 @@ test "looking, checking and mistakes cost nothing" {
   expect game.bargain == Bargain(sample)
 }
 
+test "dropping something without naming a price doesn't hand her the deal" {
+  var game = Game(sample)
+  _ = game.respond("80 with teapot, tonight")
+  expect game.respond(each("without the teapot", "throw in the teapot", "saturday"))
+    .starts_with("Name a price")
+  expect not game.is_over()
+}
+
 test "an offer at a loss has to be made twice running" {
   var game = Game(sample)
   expect game.respond("800").contains("worse for you than walking away")

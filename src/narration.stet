@@ -21,7 +21,7 @@ pub fn opening(edit out: Page, bargain: Bargain) {
   out.line()
   out.say(
     if stall.is_quiet {
-      "The market is quiet. If you haggle and then walk, she may well call you back."
+      "The market is quiet. Haggle politely and then walk, and she may call you back."
     } else {
       "The market is packed. If you walk, she's unlikely to call you back."
     }
@@ -237,7 +237,7 @@ pub fn mistake(stall: Stall, what: Mistake) -> Text {
       "She doesn't follow \"{printf.replace_control_chars(word)}\". Try look, or help."
     :bad_price => "A price is a whole number of dollars, from 0 to {deal.max_price}."
     :two_prices => "One price at a time, please."
-    :no_offer => "Name a price, or something to add or drop. Try help."
+    :needs_price => "Name a price, unless you're asking for something more than she has quoted."
     :no_suggestion => "She has no suggestion B on the table."
     :no_subject => "Ask about one thing: a good, delivery or payment."
     :needs_piece => "The {stall.name(:piece)} is what you came for, so it stays in the deal."
