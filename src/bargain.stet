@@ -48,6 +48,8 @@ pub fn Bargain.play(edit self, move: Move) -> Event {
   // The buyer is only held to a deal that they offered or accepted.
   claim if @ending is some(:struck(struck)) { move == :offer(struck) or move == :accept(struck) }
 
+  claim if move is :accept(quote) { @ending == :struck(quote) }
+  claim if move == :quit { @ending == :buyer_left }
   claim if @ending == :merchant_left { (old @seller).is_restless() }
 
   match move {
