@@ -89,10 +89,6 @@ pub fn Values.total(self, terms: Terms) -> Price {
   Feature.all.sum(feature => if terms.includes(feature) { @value(feature) } else { 0 })
 }
 
-pub proof fn more_is_worth_more(values: Values, more: Terms, less: Terms) {
-  claim if more.covers(less) { values.total(more) >= values.total(less) }
-}
-
 // How much better off each side is than if it had walked away.
 pub data Gains { buyer: Int, merchant: Int }
 

@@ -237,8 +237,6 @@ fn Merchant.ceiling(self, terms: Terms) -> Price? {
 
   prove every earlier in @quoted {
     if earlier.terms.covers(terms) { earlier.price >= @character.values.total(terms) }
-  } by {
-    deal.more_is_worth_more(@character.values, earlier.terms, terms)
   }
 
   @quoted.filter(earlier => earlier.terms.covers(terms)).map(earlier => earlier.price).min()
