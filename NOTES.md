@@ -15,3 +15,27 @@
 5. The merchant can't see my values or my patience. She learns only from what I say.
 6. I'm only held to a deal that I offered or accepted, and a line that isn't understood costs nothing.
 7. The merchant never walks out without a warning first.
+
+## Other rules that a player would notice
+- Prices are whole dollars, from 0 to 1,000,000. The main piece is in every deal.
+- You have patience for 6 to 9 turns, and each offer or question takes one. After that you can only
+  accept or walk.
+- She has patience for 5 to 9 offers, and shows it when 2 or 3 are left. When it runs out she takes
+  the offer in front of her or walks out. If that offer is polite, half the profit she'd ask will do.
+- An offer under half of the tags, or under 70% of her own value, is an insult. It costs double
+  patience, makes her greedier and teaches her nothing.
+- Repeating terms without closing an eighth of the gap, and at least $3, also costs double patience.
+- She comes down faster when you do, and usually takes a little less than she asks.
+- She never asks more than she once did for the same terms, or for less than those.
+- She makes at most one suggestion about each good, about delivery and about payment.
+- At about two stalls in three she feigns attachment to one piece of junk. That raises what she asks
+  for it but not what she'll take, and late on she may throw it in for nothing.
+- Asking about a good that she seems to love gives a clue (dust means a bluff), which is right four
+  times in five. Her other answers are honest. Any question shows her your interest.
+- She may call you back only after two offers, if none was an insult and the last covered her own
+  value. She then does at 85% of quiet markets and 25% of packed ones, and splits the difference.
+- An offer with no price has to ask for something more than she has quoted.
+- A move that would lose you money has to be typed twice running.
+- The end of the input counts as `quit`, and the values are still revealed.
+- Up to three missed deals are shown: the best, and then the two nearest to the final terms. Each is
+  priced to share its extra gain evenly.
