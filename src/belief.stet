@@ -1,6 +1,5 @@
 // What the merchant believes about the buyer. She keeps a probability for every combination of
 // interests that a buyer could have, and revises them by Bayes' rule after each offer.
-import arrays
 import ./deal { Deal, Dollars, Feature, Terms, Topic, Values }
 import ./market { Interest, Stall }
 
@@ -10,7 +9,9 @@ type Profile = [Interest; 7]
 const profiles: List<Profile> = List.filled_by(3.pow(7), number => numbered_profile(number))
 
 fn numbered_profile(number: Size) -> Profile {
-  arrays.map([1, 3, 9, 27, 81, 243, 729], place => Interest.all[number / place % 3])
+  var profile: Profile = [:low; 7]
+  for at in 0..7 { profile[at] = Interest.all[number / 3.pow(at) % 3] }
+  profile
 }
 
 // How likely a buyer with each interest is to treat a topic this way, relative to the others.
