@@ -27,6 +27,7 @@
 - Repeating terms without closing an eighth of the gap, and at least $3, also costs double patience.
 - She comes down faster when you do, and usually takes a little less than she asks.
 - She never asks more than she once did for the same terms, or for less than those.
+- Saturday never costs her more than tonight, nor `half` more than `later`.
 - She makes at most one suggestion about each good, about delivery and about payment.
 - At about two stalls in three she feigns attachment to one piece of junk. That raises what she asks
   for it but not what she'll take, and late on she may throw it in for nothing.

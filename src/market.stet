@@ -80,8 +80,13 @@ pub type Patience = Int where 0 <= it <= 10
 
 pub data Buyer { values: Values, patience: Patience }
 
+// Giving less never costs her more. Otherwise a thin price for delivery tonight would leave her to
+// choose between asking more for Saturday and taking a loss on it.
+pub type Costs = Values
+  where it.value(:saturday) <= it.value(:tonight) and it.value(:half) <= it.value(:later)
+
 pub data Character {
-  values: Values,
+  values: Costs,
   care: [Care; 7],    // by topic
   feigned: Feature?,  // A piece of junk that she pretends to treasure.
   misleading: Topic,  // If this is a good, its look tells the opposite of the truth.
@@ -144,7 +149,7 @@ fn draw_character(edit rng: Rng, stall: Stall) -> Character {
   rng.shuffle(edit care[1..5])
   care[Int(Topic.delivery)] = Care.all[rng.below(3)]
   care[Int(Topic.payment)] = Care.all[rng.below(3)]
-  values = draw_values(edit rng, stall, care.map(level => level.percent))
+  values = as_costs(draw_values(edit rng, stall, care.map(level => level.percent)))
   junk = deal.extras.filter(extra => care[Int(extra.topic)] == :slight)
   feigned = if rng.below(3) == 0 { none } else { rng.choice(junk) }
   misleading = Topic.all[rng.between(1, 5)]
@@ -167,5 +172,15 @@ fn draw_values(edit rng: Rng, stall: Stall, percents: [Int]) -> Values {
     by_feature[Int(feature)] = (stall.tag(feature) * percent).ceil_div(100)
   }
 
+  Values { by_feature }
+}
+
+// Where she hardly cares, the straying can put her values out of order by a few dollars.
+fn as_costs(drawn: Values) -> Costs {
+  claim never panics
+
+  var by_feature = drawn.by_feature
+  by_feature[Int(Feature.saturday)] = min(drawn.value(:saturday), drawn.value(:tonight))
+  by_feature[Int(Feature.half)] = min(drawn.value(:half), drawn.value(:later))
   Values { by_feature }
 }

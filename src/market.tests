@@ -19,3 +19,8 @@ test "every market has a deal that beats walking away" {
   market = Market(u64(each(0..300)))
   expect not missed.worth_showing(market.stakes(), none, Terms {}).is_empty()
 }
+
+test "Saturday never costs her more than tonight, nor half more than later" {
+  expect Market(45).character.values.by_feature == [57, 18, 52, 3, 4, 1, 1, 7, 13]   // not 3, 1
+  expect Market(50).character.values.by_feature == [63, 6, 26, 11, 20, 9, 17, 2, 2]  // not 4, 2
+}
