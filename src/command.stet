@@ -69,14 +69,8 @@ fn parse_offer(words: [Str], stall: Stall, base: Deal) -> Deal {
   }
 
   // Otherwise "without the lamp" would offer her full price for less, and she'd snap it up.
-  if price is none and not asks_for_more(terms, base.terms) { fail Mistake.needs_price }
+  if price is none and base.terms.covers(terms) { fail Mistake.needs_price }
   Deal { terms, price: price else base.price }
-}
-
-fn asks_for_more(terms: Terms, base: Terms) -> Bool {
-  deal.extras.any(extra => terms.includes(extra) and not base.includes(extra))
-    or Int(terms.delivery) > Int(base.delivery)
-    or Int(terms.payment) > Int(base.payment)
 }
 
 table sense_of(word: Str) -> Sense? {

@@ -50,8 +50,16 @@ pub fn Terms.includes(self, feature: Feature) -> Bool {
   }
 }
 
+// Whether these terms give the buyer all that the others do, or more.
 pub fn Terms.covers(self, other: Terms) -> Bool {
-  Feature.all.all(feature => @includes(feature) or not other.includes(feature))
+  claim result
+    == (extras.all(extra => if other.includes(extra) { @includes(extra) } else { true })
+      and (@delivery, other.delivery) is (:tonight, _) | (:saturday, :saturday) | (_, :carry)
+      and (@payment, other.payment) is (:later, _) | (:half, :half) | (_, :cash))
+
+  extras.all(extra => @includes(extra) or not other.includes(extra))
+    and Int(@delivery) >= Int(other.delivery)
+    and Int(@payment) >= Int(other.payment)
 }
 
 // Adds or drops a feature. A way to deliver or to pay replaces the one that was there.

@@ -38,3 +38,10 @@ pub fn offer(price: Price, features: [Feature] = []) -> Deal {
   for feature in features { terms = terms.setting(feature, true) }
   Deal { terms, price }
 }
+
+// Spells out the order of the terms, so that it doesn't share a slip with `Terms.covers`.
+pub fn gives_no_more(terms: Terms, than: Terms) -> Bool {
+  [0, 1, 2, 3].all(at => than.extras[at] or not terms.extras[at])
+    and (terms.delivery, than.delivery) is (:carry, _) | (:saturday, :saturday) | (_, :tonight)
+    and (terms.payment, than.payment) is (:cash, _) | (:half, :half) | (_, :later)
+}

@@ -18,6 +18,14 @@ test "her suggestion can be accepted" {
   expect game.bargain.ending == :struck(offer(165, [:teapot, :fourth_extra, :tonight]))
 }
 
+test "Saturday is no dearer than she has just asked for tonight" {
+  var game = Game(Market(2203))
+  _ = game.respond("96")
+  expect game.respond("126 owl tonight").contains("A: $183 for desk + owl, tonight, cash")
+  _ = game.respond("ask payment")
+  expect game.respond("82 saturday").contains("A: $183 for desk + owl, saturday, cash")
+}
+
 test "looking, checking and mistakes cost nothing" {
   var game = Game(sample)
   expect game.respond("check 90 owl") == "  $90 for desk + owl, carry, cash (you +$55)\n"

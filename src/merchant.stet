@@ -2,7 +2,7 @@
 // never the buyer's values or patience.
 import ./belief { Belief }
 import ./deal { Deal, Feature, Price, Terms, Topic, Values }
-import ./market { Care, Character, Patience, Stall }
+import ./market { Care, Character, Costs, Patience, Stall }
 
 // The percentage that she asks for, of what she thinks there is to be gained. Insults can push it
 // past 100.
@@ -48,6 +48,20 @@ pub type Merchant {
   claim every earlier in @quoted { earlier.merchant_gain(@character.values) >= 0 }
   claim every method { @character == old @character }
 
+  // She forgets no price, and never asks more than she once did for the same terms or for less.
+  claim every method {
+    every earlier in old @quoted { @quoted.has(earlier) }
+  }
+
+  claim every earlier in @quoted { keeps_to(@quote, earlier) }
+  claim if @suggestion is some(other) {
+    every earlier in @quoted { keeps_to(other.deal, earlier) }
+  }
+
+spec fn keeps_to(asked: Deal, earlier: Deal) -> Bool {
+  if earlier.terms.covers(asked.terms) { asked.price <= earlier.price }
+}
+
 pub fn Merchant.new(stall: Stall, character: Character) -> Merchant {
   claim result.character == character and result.patience == character.patience
 
@@ -68,7 +82,7 @@ pub fn Merchant.answer(edit self, offer: Deal) -> Answer {
 
   // She never goes back on a price.
   claim every earlier in old @quoted {
-    if offer.terms == earlier.terms and offer.price >= earlier.price { result == :accepts }
+    if earlier.terms.covers(offer.terms) and offer.price >= earlier.price { result == :accepts }
   }
 
   reaction = @reaction_to(offer)
@@ -96,6 +110,7 @@ pub fn Merchant.answer(edit self, offer: Deal) -> Answer {
   profit = @profit_to_ask(offer.terms, softening, is_bluffing: true)
   @quote = Deal { terms: offer.terms, price: cost + profit }
   @quoted.push(@quote)
+  @suggestion = none
   @suggest()
   :counters(reaction)
 }
@@ -107,7 +122,7 @@ pub fn Merchant.chase(edit self) -> Bool {
   [.., _, last] = @heard else return false
   if last.price < @character.values.total(@quote.terms) { return false }
 
-  @quote = Deal { terms: @quote.terms, price: (last.price + @quote.price) / 2 }
+  @quote = @capped(@quote.terms, (last.price + @quote.price) / 2)
   @quoted.push(@quote)
   @suggestion = none
   @may_chase = false
@@ -127,14 +142,26 @@ fn Merchant.reconsider(edit self) {
 }
 
 fn Merchant.suggest(edit self) {
-  @suggestion = none
   (change, profit) = @sacrifice() else @improvement() else return
   terms = @quote.terms.toggling(change)
   hoped = @character.values.total(terms) + profit
-  other = Deal { terms, price: min(hoped, @ceiling(terms) else hoped) }
+  other = @capped(terms, hoped)
+
+  // A suggestion that gives more doesn't undercut the quote beside it.
+  prove if terms.covers(@quote.terms) { hoped >= @quote.price } by {
+    more_costs_no_less(@character.values, terms, @quote.terms)
+  }
+
+  prove keeps_to(@quote, other)
+
   @quoted.push(other)
   @suggested.push(change.topic)
   @suggestion = Suggestion { change, deal: other }
+}
+
+proof fn more_costs_no_less(costs: Costs, more: Terms, less: Terms) {
+  require more.covers(less)
+  claim costs.total(more) >= costs.total(less)
 }
 
 // She raises each topic only once, so that she doesn't nag.
@@ -147,7 +174,7 @@ fn Merchant.may_suggest(self, feature: Feature) -> Bool {
 fn Merchant.sacrifice(self) -> (Feature, Size)? {
   junk = try @character.feigned
   if not @is_restless() or not @may_suggest(junk) or @quote.terms.includes(junk) { return none }
-  profit = @quote.merchant_gain(@character.values) - @character.values.value(junk)
+  profit = @quote.price - @character.values.total(@quote.terms.toggling(junk))
   (junk, try Size.of(profit))
 }
 
@@ -214,7 +241,7 @@ fn Merchant.profit_to_settle_for(self, asked: Price, reaction: Reaction) -> Pric
 // If what she has learned would put her price up, she comes down slowly from her old one instead.
 fn Merchant.profit_to_ask(self, terms: Terms, softening: Greed, is_bluffing: Bool) -> Price {
   claim every earlier in @quoted {
-    if earlier.terms == terms { @character.values.total(terms) + result <= earlier.price }
+    if earlier.terms.covers(terms) { @character.values.total(terms) + result <= earlier.price }
   }
 
   room = Feature.all.sum(feature => if terms.includes(feature) {
@@ -228,11 +255,15 @@ fn Merchant.profit_to_ask(self, terms: Terms, softening: Greed, is_bluffing: Boo
   min(hoped, (ceiling - @character.values.total(terms)) * (100 - softening / 2) / 100)
 }
 
+fn Merchant.capped(self, terms: Terms, hoped: Int) -> Deal {
+  Deal { terms, price: min(hoped, @ceiling(terms) else hoped) }
+}
+
 // The least that she has ever asked for these terms, or for more than these.
 fn Merchant.ceiling(self, terms: Terms) -> Price? {
   claim if result is some(price) { price >= @character.values.total(terms) }
   claim every earlier in @quoted {
-    if earlier.terms == terms { result is some(price) and price <= earlier.price }
+    if earlier.terms.covers(terms) { result is some(price) and price <= earlier.price }
   }
 
   prove every earlier in @quoted {

@@ -1,4 +1,4 @@
-import ./fixtures { bluffing, offer, sample }
+import ./fixtures { bluffing, gives_no_more, offer, sample }
 import ./market { Market }
 
 fn after(offers: [Deal], setup: Market = sample) -> Merchant {
@@ -107,6 +107,27 @@ test "she never takes a loss, or asks more for the same terms" (
         if asked.get(terms) is some(earlier) { expect seller.quote.price <= earlier }
         asked[terms] = seller.quote.price
       }
+    }
+  }
+}
+
+// The buyer names the same goods each time, so that the terms differ only in delivery and payment.
+test "she never asks more for slower delivery or sooner payment" (
+  seed: u64,
+  extras: [Bool; 4],
+  offers: List<(deal.Delivery, deal.Payment, u8)>,
+) {
+  setup = Market(seed)
+  var seller = Merchant(setup.stall, setup.character), asked: List<Deal> = [seller.quote]
+  for (delivery, payment, price) in offers {
+    terms = Terms { extras, delivery, payment }
+    if seller.answer(Deal { terms, price }) is not :counters(_) { return }
+    for quote in [some(seller.quote), seller.suggestion?.deal].filter_map(each => each) {
+      for earlier in asked {
+        if gives_no_more(quote.terms, earlier.terms) { expect quote.price <= earlier.price }
+      }
+
+      asked.push(quote)
     }
   }
 }
