@@ -6,6 +6,9 @@
 - **What does "missed" mean after a walkout?** Taken as better than walking away: neither side
   loses by it, and at least one gains.
 - **Which side are you?** Always the buyer, for one bargain in each run.
+- **Is offering her own price the same as accepting it?** Only while you can haggle. Once your
+  patience is gone or she has called you back, every offer is turned away at no cost, and you're told
+  to accept or walk.
 
 ## Rules that must always hold
 1. The merchant never accepts a deal that's worse for her than walking away, and never offers one.

@@ -1,7 +1,7 @@
 // One bargain, from the first offer to a deal or a walkout.
 import ./deal { Deal, Feature }
 import ./market { Market, Patience }
-import ./merchant { Merchant, Reaction }
+import ./merchant { Merchant, Reaction, meets }
 
 // The merchant may call back a buyer who walks, but not one who quits.
 pub type Move = offer(Deal) | accept(Deal) | ask(Feature) | walk | quit
@@ -26,6 +26,15 @@ pub type Bargain {
   claim @seller.character == @market.character
   claim every method { @market == old @market }
 
+  claim if @is_last_word { not @seller.may_chase }
+
+  // A price that she has quoted stays quoted.
+  claim every method {
+    every quote: Deal {
+      if (old @seller).has_quoted(quote) { @seller.has_quoted(quote) }
+    }
+  }
+
   // No bargain ends worse for the merchant than walking away.
   claim if @ending is some(:struck(struck)) {
     struck.price >= @market.character.values.total(struck.terms)
@@ -33,6 +42,7 @@ pub type Bargain {
 
 pub fn Bargain.new(market: Market) -> Bargain {
   claim result.market == market and result.ending is none
+  claim result.turns_left == market.buyer.patience and not result.is_last_word
 
   seller = Merchant(market.stall, market.character)
   Bargain { market, seller, turns_left: market.buyer.patience }
@@ -48,6 +58,28 @@ pub fn Bargain.play(edit self, move: Move) -> Event {
   // The buyer is only held to a deal that they offered or accepted.
   claim if @ending is some(:struck(struck)) { move == :offer(struck) or move == :accept(struck) }
 
+  // While the buyer may haggle, an offer that meets her price for those terms, or for more than
+  // those, ends the bargain in that deal.
+  spec may_haggle = old @turns_left > 0 and not old @is_last_word
+  claim if may_haggle and move is :offer(offer) {
+    every quote: Deal {
+      if (old @seller).has_quoted(quote) and meets(offer, quote) { @ending == :struck(offer) }
+    }
+  }
+
+  // An offer or a question takes one turn. Once it's too late for them, they change nothing.
+  claim if move is :offer(_) | :ask(_) {
+    if may_haggle {
+      @turns_left == old @turns_left - 1
+    } else {
+      result == :too_late and identical(self, old self)
+    }
+  }
+
+  // It's never too late to accept or to leave, and she only calls the buyer back once.
+  claim @is_last_word == (old @is_last_word or result == :called_back)
+  claim if result == :called_back { move == :walk and not old @is_last_word }
+  claim if move == :walk { result == :called_back or @ending == :buyer_left }
   claim if move is :accept(quote) { @ending == :struck(quote) }
   claim if move == :quit { @ending == :buyer_left }
   claim if @ending == :merchant_left { (old @seller).is_restless() }

@@ -28,6 +28,15 @@ test "a buyer with no patience left can still accept, but can't offer" {
   expect bargain.play(:accept(quote)) == :ended(:struck(quote))
 }
 
+test "an offer of her own price is a deal on the buyer's last turn, and too late after it" {
+  patience = each(1, 2)
+  var bargain = Bargain(Market { ..sample, buyer: Buyer { ..sample.buyer, patience } })
+  _ = bargain.play(:offer(offer(85, [:tonight, :later])))
+  features: [Feature; 2] = each([:tonight, :later], [:saturday, :later], [:tonight, :half])
+  met = offer(bargain.seller.quote.price, features)
+  expect bargain.play(:offer(met)) == if patience == 2 { :ended(:struck(met)) } else { :too_late }
+}
+
 fn haggled(setup: Market, prices: [deal.Price]) -> Bargain {
   var bargain = Bargain(setup)
   for price in prices { expect bargain.play(:offer(offer(price))) is :countered(_) }

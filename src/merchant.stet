@@ -41,7 +41,7 @@ pub type Merchant {
   quoted: List<Deal> = [],
   heard: List<Deal> = [],
   suggested: List<Topic> = [],
-  may_chase: Bool = true,
+  pub readonly may_chase: Bool = true,
 }
   claim @quoted.has(@quote)
   claim if @suggestion is some(other) { @quoted.has(other.deal) }
@@ -60,6 +60,10 @@ pub type Merchant {
 
 spec fn keeps_to(asked: Deal, earlier: Deal) -> Bool {
   if earlier.terms.covers(asked.terms) { asked.price <= earlier.price }
+}
+
+pub spec fn meets(offer: Deal, quote: Deal) -> Bool {
+  quote.terms.covers(offer.terms) and offer.price >= quote.price
 }
 
 pub fn Merchant.new(stall: Stall, character: Character) -> Merchant {
@@ -82,7 +86,7 @@ pub fn Merchant.answer(edit self, offer: Deal) -> Answer {
 
   // She never goes back on a price.
   claim every earlier in old @quoted {
-    if earlier.terms.covers(offer.terms) and offer.price >= earlier.price { result == :accepts }
+    if meets(offer, earlier) { result == :accepts }
   }
 
   reaction = @reaction_to(offer)
