@@ -52,7 +52,7 @@ pub fn Bargain.can_haggle(self) -> Bool { @turns_left > 0 and not @is_last_word 
 
 pub fn Bargain.play(edit self, move: Move) -> Event {
   require @ending is none
-  require if move is :accept(quote) { @seller.has_quoted(quote) }
+  proved require if move is :accept(quote) { @seller.has_quoted(quote) }
   claim if result is :ended(ending) { @ending == ending } else { @ending is none }
 
   // The buyer is only held to a deal that they offered or accepted.

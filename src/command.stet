@@ -22,6 +22,8 @@ const filler: [Str] = [
 // An offer names only what it changes in the merchant's quote, or in her suggestion if it has a
 // "b".
 pub fn parse(line: Str, stall: Stall, quote: Deal, suggestion: Deal? = none) -> Command {
+  claim if succeeds and result is :play(:accept(taken)) { taken == quote or taken == suggestion }
+
   spaced = line.lower_ascii().replace(",", " ")
   words = spaced.words().map(word => word.trim_chars(ascii_set("!?"))).filter(word => word != "")
   base = if words.has("b") { suggestion else fail Mistake.no_suggestion } else { quote }

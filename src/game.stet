@@ -14,7 +14,7 @@ pub type Game {
   claim every method { @bargain.market == old @bargain.market }
 
 pub fn Game.new(market: Market) -> Game {
-  claim result.bargain.market == market
+  claim result.bargain.market == market and result.doubted is none and not result.is_over()
 
   Game { bargain: Bargain(market) }
 }
@@ -29,6 +29,33 @@ pub fn Game.opening(self) -> Text {
 
 pub fn Game.respond(edit self, line: Str) -> Text {
   require not @is_over()
+  spec was = old @bargain
+  spec a = was.seller.quote
+  spec b = was.seller.suggestion?.deal
+  spec said = command.parse(line, was.market.stall, a, b) catch _ { :look }
+
+  // Only a move changes the bargain, so a line that isn't understood costs nothing.
+  claim if said is not :play(_) { identical(@bargain, was) }
+
+  // A deal is the one that the line offered, or the A or B that it accepted.
+  claim if @bargain.ending is some(:struck(struck)) {
+    said == :play(:offer(struck))
+      or (said == :play(:accept(struck)) and (struck == a or struck == b))
+  }
+
+  // One that loses the player money was asked for by the line before this one too.
+  claim if @doubted is some(move) { said == :play(move) and identical(@bargain, was) }
+  claim if @bargain.ending is some(:struck(struck))
+      and struck.price > was.market.buyer.values.total(struck.terms) {
+    old @doubted is some(move) and said == :play(move)
+  }
+
+  // Otherwise nothing stands in the way of accepting.
+  claim if said is :play(:accept(quote))
+      and (quote.price <= was.market.buyer.values.total(quote.terms)
+        or old @doubted == :accept(quote)) {
+    @bargain.ending == :struck(quote)
+  }
 
   var out = Page()
   doubted = @doubted.take()
@@ -64,6 +91,7 @@ pub fn Game.respond(edit self, line: Str) -> Text {
 // Ends the bargain when there's no more input.
 pub fn Game.abandon(edit self) -> Text {
   require not @is_over()
+  claim @bargain.ending == :buyer_left
 
   var out = Page()
   @play(edit out, :quit)
@@ -81,7 +109,8 @@ fn Game.losing_deal(self, move: Move) -> Deal? {
 }
 
 fn Game.play(edit self, edit out: Page, move: Move) {
-  // allow(slow-guard): it checks the few prices that she has quoted, once for each move.
+  proved require if move is :accept(quote) { @bargain.seller.has_quoted(quote) }
+
   event = @bargain.play(move)
   narration.event(edit out, @bargain, event)
   if event is :ended(ending) { debrief.tell(edit out, @bargain, ending) }
