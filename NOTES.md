@@ -39,6 +39,7 @@
 - She may call you back only after two offers, if none was an insult and the last covered her own
   value. She then does at 85% of quiet markets and 25% of packed ones, and splits the difference.
 - An offer with no price has to ask for something more than she has quoted.
+- A price ends a `no` or a `without`, so `no, 80 and the teapot` asks for the teapot.
 - A move that would lose you money has to be typed twice running. Any line in between starts the
   count again, even one that isn't understood.
 - The end of the input counts as `quit`, and the values are still revealed.

@@ -64,6 +64,7 @@ fn parse_offer(words: [Str], stall: Stall, base: Deal) -> Deal {
     if word[0] is '$' | '0'..='9' {
       if price is not none { fail Mistake.two_prices }
       price = parse_price(word) else fail Mistake.bad_price
+      sense = :adding  // "No, 80 and the teapot" asks for the teapot.
     } else {
       terms = changed(terms, word, sense, stall)
       if sense == :dropping { sense = :dropping_goods }

@@ -23,6 +23,12 @@ test "\"without\" covers the goods after it, and delivery only if that comes fir
     == offers(150, [:teapot, :saturday, :half])
 }
 
+test "a price ends a \"no\" or a \"without\"" {
+  expect typed("no, 80 and the lamp") == typed("80")
+  expect typed("no, 80 tonight") == typed("80 tonight")
+  expect typed("without the lamp, 80 and the teapot") == typed("80 -lamp +teapot")
+}
+
 test "the other commands" {
   expect typed(each("accept", "accept A", "Deal!")) == :play(:accept(quote))
   expect typed(each("walk", "walk away")) == :play(:walk)
