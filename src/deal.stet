@@ -65,6 +65,12 @@ pub fn Terms.covers(self, other: Terms) -> Bool {
 // Adds or drops a feature. A way to deliver or to pay replaces the one that was there.
 pub fn Terms.setting(self, feature: Feature, is_wanted: Bool) -> Terms {
   claim feature == :piece or result.includes(feature) == is_wanted
+  claim every other: Feature {
+    if other != feature {
+      result.includes(other)
+        == (@includes(other) and not (is_wanted and other.topic == feature.topic))
+    }
+  }
 
   var terms = self
   if @includes(feature) == is_wanted { return terms }

@@ -1,0 +1,252 @@
+// Plays whole games, and judges them as a player would: by what was typed and what was printed.
+import random { Rng }
+import ./deal { Deal, Delivery, Feature, Payment, Terms }
+import ./fixtures { gives_no_more }
+import ./game { Game }
+import ./market { Market, Stall }
+
+// Lines that a player might type, whatever is on the stall.
+type Line =
+  | offers(u8, Terms)
+  | nudges(u8)
+  | nudges_b(u8)
+  | adds(u8, Feature)
+  | drops(u8, Feature)
+  | throws_in(Feature)
+  | meets(u8)  // Offers one of the prices that she has asked so far.
+  | accepts
+  | accepts_b
+  | asks(Feature)
+  | walks
+  | idles(Idle)
+
+// Lines that should cost nothing, and how the answer to each begins.
+table Idle   | text: Str         | answer: Str {
+  look       | "look"            | "  Say"
+  help       | "help"            | "  70"
+  check      | "check 70 teapot" | "  $70 for"
+  nonsense   | "70 with haddock" | "She doesn't follow"
+  odd_accept | "accept 70"       | "She doesn't follow"
+  odd_ask    | "ask haddock"     | "She doesn't follow"
+  cents      | "70.50"           | "A price is a whole number"
+  two_prices | "70 80"           | "One price at a time"
+  no_price   | "carry"           | "Name a price"
+  no_subject | "ask"             | "Ask about one thing"
+}
+
+// What the player means by a line.
+type Intent = offering(Deal) | accepting(Deal) | other_move | no_move
+
+// What the player has been shown so far.
+data Seen {
+  stall: Stall,
+  a: Deal,
+  b: Deal? = none,
+  asked: List<Deal>,
+  can_haggle: Bool = true,
+  was_warned: Bool = false,
+}
+
+fn Line.said(self, seen: Seen) -> (Text, Intent) {
+  stall = seen.stall
+  match self {
+    :offers(price, terms) => in_full(stall, Deal { terms, price })
+    :nudges(percent) => near_a(seen, percent, "", seen.a.terms)
+    :nudges_b(price) =>
+      ("b {price}", if seen.b is some(b) { :offering(Deal { ..b, price }) } else { :no_move })
+    :adds(percent, feature) =>
+      near_a(seen, percent, " with {stall.name(feature)}", seen.a.terms.setting(feature, true))
+    :drops(_, :piece) => ("70 without {stall.name(:piece)}", :no_move)
+    :drops(percent, feature) =>
+      near_a(seen, percent, " without {stall.name(feature)}", seen.a.terms.setting(feature, false))
+    :throws_in(feature) => {
+      more = Deal { ..seen.a, terms: seen.a.terms.setting(feature, true) }
+      is_more = not gives_no_more(more.terms, seen.a.terms)
+      ("throw in the {stall.name(feature)}", if is_more { :offering(more) } else { :no_move })
+    }
+    :meets(which) => in_full(stall, seen.asked[Int(which) % seen.asked.size])
+    :accepts => ("accept", :accepting(seen.a))
+    :accepts_b => ("accept b", if seen.b is some(b) { :accepting(b) } else { :no_move })
+    :asks(feature) => ("ask {stall.name(feature)}", :other_move)
+    :walks => ("walk", :other_move)
+    :idles(idle) => (idle.text, :no_move)
+  }
+}
+
+fn in_full(stall: Stall, offer: Deal) -> (Text, Intent) {
+  signs =
+    Feature.all[1..].map(f => "{if offer.terms.includes(f) { "+" } else { "-" }}{stall.name(f)}")
+  ("{offer.price} {signs.join(" ")}", :offering(offer))
+}
+
+fn near_a(seen: Seen, percent: u8, words: Str, terms: Terms) -> (Text, Intent) {
+  price = seen.a.price * (50 + percent % 50) / 100
+  ("{price}{words}", :offering(Deal { terms, price }))
+}
+
+// Reads the deal in the row with this label, such as "A: $90 for desk + owl, carry, cash".
+fn printed_deal(screen: Str, label: Str, stall: Stall) -> Deal? {
+  rows = screen.lines()
+  row = try rows.first_where(line => line.starts_with("  {label} "))
+  (before, some(after)) = row.cut_text(" for ") else return none
+  spaced = after.replace(",", "")
+  words = spaced.words().list()
+  var extras = [false; 4]
+  for at in 0..4 { extras[at] = words.has(stall.goods[at + 1].name) }
+  [delivery] = words.filter_map(word => Delivery.from_name(word)) else panic("no delivery")
+  [payment] = words.filter_map(word => Payment.from_name(word)) else panic("no payment")
+  price = before.cut_last('$').1?.to_int() else panic("no price")
+  Deal { terms: Terms { extras, delivery, payment }, price }
+}
+
+fn Seen.read(edit self, screen: Str) {
+  if screen.contains("We're closed") { expect @was_warned }
+  @was_warned = @was_warned or screen.contains("patience is nearly gone")
+  @a = printed_deal(screen, "A:", @stall) else return
+  @b = printed_deal(screen, "B:", @stall)
+  @can_haggle = screen.contains("You have patience for")
+  @hear(@a)
+  if @b is some(b) { @hear(b) }
+}
+
+fn Seen.hear(edit self, quote: Deal) {
+  for earlier in @asked {
+    if gives_no_more(quote.terms, earlier.terms) { expect quote.price <= earlier.price }
+  }
+
+  @asked.push_unique(quote)
+}
+
+fn type_line(edit game: Game, edit seen: Seen, line: Line) -> Text {
+  (text, intent) = line.said(seen)
+  before = game.bargain
+  var screen = game.respond(text)
+
+  // This player insists on a deal that would lose them money.
+  is_loss = match intent {
+    :offering(offer) => seen.can_haggle and offer.buyer_gain(before.market.buyer.values) < 0
+    :accepting(quote) => quote.buyer_gain(before.market.buyer.values) < 0
+    :other_move | :no_move => false
+  }
+
+  expect screen.contains("Say it again") == is_loss
+  if is_loss {
+    expect game.bargain == before
+    screen = game.respond(text)
+  }
+
+  struck = printed_deal(screen, "Result", seen.stall)
+  expect screen.contains("shakes on it") == (struck is not none)
+  match intent {
+    :accepting(quote) => { expect struck == quote }
+    :offering(offer) if seen.can_haggle => {
+      is_met = seen.asked.any(
+        quote => gives_no_more(offer.terms, quote.terms) and offer.price >= quote.price
+      )
+      if is_met or struck is not none { expect struck == offer }
+      if printed_deal(screen, "A:", seen.stall) is some(counter) {
+        expect counter.terms == offer.terms and counter.price > offer.price
+      }
+    }
+    :other_move => { expect struck is none }
+    :offering(_) | :no_move => { expect game.bargain == before }
+  }
+
+  if line is :idles(idle) { expect screen.starts_with(idle.answer) }
+  seen.read(screen)
+  screen
+}
+
+// Reads the two gains from a row such as "Missed  +$3  -$20  $90 for desk, carry, cash".
+fn gains_in(row: Str) -> (Int, Int) {
+  numbers = row.words().filter_map(word => word.replace("$", "").to_int())
+  (numbers[0], numbers[1])
+}
+
+// Works out the same from the row's price and terms, and the revealed values.
+fn gains_from_values(row: Str, screen: Str) -> (Int, Int) {
+  (_, some(terms)) = row.cut_text(" for ") else return (0, 0)
+  price = row.words().filter_map(word => word.replace("$", "").to_int())[2]
+  var yours = 0, hers = 0
+  for line in screen.lines() {
+    [name, to_you, to_her, _, _] = line.words().list() else continue
+    if not terms.replace(",", "").words().has(name) { continue }
+    yours += to_you[1..].to_int() else panic("not a value")
+    hers += to_her[1..].to_int() else panic("not a value")
+  }
+
+  (yours - price, price - hers)
+}
+
+fn expect_fair_debrief(screen: Str) {
+  rows = screen.lines().filter(line => line.starts_with("  Result") or line.starts_with("  Missed"))
+  for row in rows { expect gains_in(row) == gains_from_values(row, screen) }
+  (you, her) = gains_in(rows[0])
+  expect her >= 0
+  for row in rows[1..] {
+    (you_could, she_could) = gains_in(row)
+    expect you_could >= you and she_could >= her and you_could + she_could > you + her
+  }
+
+  expect screen.contains("You missed nothing") == (rows.size == 1)
+}
+
+// Returns the last line that was played, and the screen that ended the game.
+fn play(seed: u64, lines: [Line]) -> (Line?, Text) {
+  setup = Market(seed)
+  var game = Game(setup), screen = game.opening(), last: Line? = none
+  a = printed_deal(screen, "A:", setup.stall) else panic("no opening price")
+  var seen = Seen { stall: setup.stall, a, asked: [a] }
+  for line in lines {
+    if game.is_over() { break }
+    screen = type_line(edit game, edit seen, line)
+    last = line
+  }
+
+  if not game.is_over() { screen = game.abandon() }
+  expect_fair_debrief(screen)
+  expect game.bargain.market == setup
+  (last, screen)
+}
+
+test "whatever is typed, what's printed keeps the rules" (seed: u64, lines: List<Line>) {
+  _ = play(seed, lines)
+}
+
+// Generated lines tend to end a game at once, so these mostly keep it going.
+fn patient_line(edit rng: Rng) -> Line {
+  feature = Feature.all[rng.below(Feature.all.size)]
+  percent = u8(rng.below(45))
+  match rng.below(30) {
+    0 => :accepts
+    1 => :accepts_b
+    2 => :meets(percent)
+    3 => :walks
+    4..=5 => :throws_in(feature)
+    6..=7 => :nudges_b(80 + 2 * percent)
+    8..=11 => :asks(feature)
+    12..=15 => :nudges(percent)
+    16..=20 => :adds(percent, feature)
+    21..=22 => :drops(percent, feature)
+    else => :idles(Idle.all[rng.below(Idle.all.size)])
+  }
+}
+
+test "long games keep the rules, and end in every way" {
+  var endings = List<(Line?, Text)>()
+  for seed in 0..400 {
+    var rng = random.new(u64(1000 + seed))
+    endings.push(play(u64(seed), List.filled_by(30, _ => patient_line(edit rng))))
+  }
+
+  deals = endings.filter(((_, screen)) => screen.contains("shakes on it")).filter_map(end => end.0)
+  expect deals.count(line => line is :accepts) >= 20
+  expect deals.count(line => line is :accepts_b) >= 20
+  expect deals.count(line => line is :meets(_)) >= 20
+  expect deals.count(line => line is :nudges(_) | :adds(_, _) | :drops(_, _)) >= 20
+  expect deals.count(line => line is :nudges_b(_)) >= 5
+  expect deals.count(line => line is :throws_in(_)) >= 5
+  expect endings.count(((_, screen)) => screen.contains("We're closed")) >= 20
+  expect endings.count(((_, screen)) => screen.contains("You walk off")) >= 20
+  expect endings.count(((_, screen)) => screen.contains("Patience left: you 0")) >= 20
+}
