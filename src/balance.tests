@@ -8,6 +8,7 @@ const stalls = 100
 // A buyer opens at a percentage of their own value, and concedes a percentage of the gap.
 table Style  | bundles: Bool | opening: Int | conceding: Int {
   coy        | true          | 45           | 25
+  frank      | true          | 65           | 25
   eager      | true          | 80           | 50
   rude       | true          | 20           | 25
   price_only | false         | 45           | 25
@@ -57,10 +58,12 @@ fn games(style: Style) -> List<Bargain> {
 
 fn gains(played: Bargain) -> deal.Gains { played.market.stakes().gains(played.ending?.deal()) }
 
+fn miss(guess: Values, played: Bargain, feature: Feature) -> Int {
+  (guess.value(feature) - played.market.buyer.values.value(feature)).abs()
+}
+
 fn error(guess: Values, played: Bargain) -> Int {
-  Feature.all.sum(
-    feature => (guess.value(feature) - played.market.buyer.values.value(feature)).abs()
-  )
+  Feature.all.sum(feature => miss(guess, played, feature))
 }
 
 fn takings(style: Style) -> Int { games(style).sum(played => gains(played).buyer) }
@@ -77,7 +80,31 @@ test "she learns the buyer's values, and learns more from an eager one" {
   eager = games(:eager).sum(played => error(played.seller.guess, played))
   coy = games(:coy).sum(played => error(played.seller.guess, played))
   expect eager < before * 85 / 100
-  expect eager < coy < before
+  expect coy < before * 90 / 100
+  expect eager < coy * 95 / 100
+}
+
+test "she learns at most stalls, and not just on average" {
+  improved = games(each(Style.coy, Style.eager)).count(played => {
+    error(played.seller.guess, played) < error(Bargain(played.market).seller.guess, played)
+  })
+
+  expect improved >= stalls * 8 / 10
+}
+
+test "she learns about each extra, delivery and payment from a coy buyer" {
+  played = games(:coy)
+  for feature in Feature.all[1..] {
+    before = played.sum(game => miss(Bargain(game.market).seller.guess, game, feature))
+    expect played.sum(game => miss(game.seller.guess, game, feature)) < before * 92 / 100
+  }
+}
+
+// The main piece is in every offer, so only the prices can tell her about it.
+test "she learns about the main piece from a buyer who opens as she expects" {
+  played = games(:frank)
+  before = played.sum(game => miss(Bargain(game.market).seller.guess, game, :piece))
+  expect played.sum(game => miss(game.seller.guess, game, :piece)) < before * 75 / 100
 }
 
 test "a sensible buyer nearly always gets a deal, and she does well by it too" {
