@@ -1,6 +1,6 @@
 // One bargain, from the first offer to a deal or a walkout.
 import ./deal { Deal, Feature }
-import ./market { Market, Patience }
+import ./market { Buyer, Market, Patience }
 import ./merchant { Merchant, Reaction, meets }
 
 // The merchant may call back a buyer who walks, but not one who quits.
@@ -123,4 +123,25 @@ fn Bargain.end(edit self, ending: Ending) -> Event {
 
   @ending = ending
   :ended(ending)
+}
+
+// Nothing calls this. It proves that two buyers who make the same move are treated alike, whatever
+// their values and however many turns they have left.
+pub fn keeps_secrets(edit one: Bargain, edit other: Bargain, move: Move) -> ProofOnly<Bool> {
+  proved require one.ending is none and other.ending is none
+  proved require identical(one.seller, other.seller) and one.can_haggle() == other.can_haggle()
+  proved require if move is :accept(quote) { one.seller.has_quoted(quote) }
+  claim result
+
+  is_same_event = one.play(move) == other.play(move)
+  proof_only(is_same_event and identical(one.seller, other.seller))
+}
+
+// Nothing calls this either. It proves that she starts out the same with any two buyers.
+pub fn opens_alike(market: Market, buyer: Buyer) -> ProofOnly<Bool> {
+  claim result
+
+  one = Bargain(market)
+  other = Bargain(Market { ..market, buyer })
+  proof_only(identical(one.seller, other.seller))
 }

@@ -1,5 +1,4 @@
 import ./fixtures { offer, sample }
-import ./market { Buyer }
 
 test "a bargain ends by either side's yes, or by either side's leaving" {
   var bargain = Bargain(sample)
