@@ -43,6 +43,7 @@ pub type Bargain {
 pub fn Bargain.new(market: Market) -> Bargain {
   claim result.market == market and result.ending is none
   claim result.turns_left == market.buyer.patience and not result.is_last_word
+  claim result.seller.is_restless() == (market.character.patience <= market.character.warns_at)
 
   seller = Merchant(market.stall, market.character)
   Bargain { market, seller, turns_left: market.buyer.patience }
@@ -82,7 +83,13 @@ pub fn Bargain.play(edit self, move: Move) -> Event {
   claim if move == :walk { result == :called_back or @ending == :buyer_left }
   claim if move is :accept(quote) { @ending == :struck(quote) }
   claim if move == :quit { @ending == :buyer_left }
+
+  // She only walks out once she's restless, and only grows restless with a counteroffer, which is
+  // where the warning is printed.
   claim if @ending == :merchant_left { (old @seller).is_restless() }
+  claim if result is not :countered(_) | :ended(_) {
+    @seller.is_restless() == (old @seller).is_restless()
+  }
 
   match move {
     :offer(offer) => @make_offer(offer)

@@ -112,6 +112,11 @@ pub fn Market.stakes(self) -> Stakes {
 }
 
 pub fn Market.new(seed: u64) -> Market {
+  claim 6 <= result.buyer.patience <= 9
+
+  // She starts with more patience than she warns at, so there's always a warning to give.
+  claim result.character.warns_at < 5 <= result.character.patience <= 9
+
   var rng = random.new(seed)
   stall = draw_stall(edit rng)
   buyer = draw_buyer(edit rng, stall)

@@ -97,6 +97,10 @@ pub fn terms_text(stall: Stall, terms: Terms) -> Text {
 }
 
 pub fn event(edit out: Page, bargain: Bargain, what: Event) {
+  claim if what is :countered(_) and bargain.seller.is_restless() {
+    any warning(_) returned words { Page.say(prose: words) called }
+  }
+
   match what {
     :countered(reaction) => {
       out.say(retort(reaction, bargain.turns_left))
