@@ -100,6 +100,13 @@ pub fn Values.value(self, feature: Feature) -> Dollars { @by_feature[Int(feature
 pub fn Values.total(self, terms: Terms) -> Price {
   claim result == Feature.all.filter(feature => terms.includes(feature)).sum(each => @value(each))
 
+  // Every rule about money rests on this sum, so it's also spelled out without `includes`.
+  claim result
+    == @value(:piece)
+      + range_list(0, 4).sum(at => if terms.extras[at] { @value(extras[at]) } else { 0 })
+      + [0, @value(:saturday), @value(:tonight)][Int(terms.delivery)]
+      + [0, @value(:half), @value(:later)][Int(terms.payment)]
+
   Feature.all.sum(feature => if terms.includes(feature) { @value(feature) } else { 0 })
 }
 
@@ -116,6 +123,13 @@ pub data Stakes { buyer: Values, merchant: Values }
 
 // No deal means that somebody walked away.
 pub fn Stakes.gains(self, deal: Deal?) -> Gains {
+  claim if deal is some(struck) {
+    result.buyer + struck.price == @buyer.total(struck.terms)
+      and result.merchant + @merchant.total(struck.terms) == struck.price
+  } else {
+    result.buyer == 0 and result.merchant == 0
+  }
+
   struck = deal else return Gains { buyer: 0, merchant: 0 }
   Gains { buyer: struck.buyer_gain(@buyer), merchant: struck.merchant_gain(@merchant) }
 }

@@ -178,7 +178,26 @@ fn gains_from_values(row: Str, screen: Str) -> (Int, Int) {
   (yours - price, price - hers)
 }
 
-fn expect_fair_debrief(screen: Str) {
+// The most that the two sides could gain between them, found one topic at a time.
+fn most_to_gain(setup: Market) -> Int {
+  shares = Feature.all.map(f => setup.buyer.values.value(f) - setup.character.values.value(f))
+  [piece, .., saturday, tonight, half, later] = shares else panic("there are nine features")
+  piece
+    + shares[1..5].sum(extra => max(extra, 0))
+    + max(max(saturday, tonight), 0)
+    + max(max(half, later), 0)
+}
+
+fn expect_true_values(screen: Str, setup: Market) {
+  rows = screen.lines().map(line => line.words().list().join(" "))
+  for feature in Feature.all {
+    (yours, hers) = (setup.buyer.values.value(feature), setup.character.values.value(feature))
+    expect rows.any(row => row.starts_with("{setup.stall.name(feature)} ${yours} ${hers} "))
+  }
+}
+
+fn expect_fair_debrief(screen: Str, setup: Market) {
+  expect_true_values(screen, setup)
   rows = screen.lines().filter(line => line.starts_with("  Result") or line.starts_with("  Missed"))
   for row in rows { expect gains_in(row) == gains_from_values(row, screen) }
   (you, her) = gains_in(rows[0])
@@ -189,6 +208,11 @@ fn expect_fair_debrief(screen: Str) {
   }
 
   expect screen.contains("You missed nothing") == (rows.size == 1)
+
+  // The first missed deal is the best one. If none is shown, the result was.
+  (your_best, her_best) = gains_in(rows.get(1) else rows[0])
+  expect your_best + her_best == most_to_gain(setup)
+  expect rows.size <= 4
 }
 
 // Returns the last line that was played, and the screen that ended the game.
@@ -204,7 +228,7 @@ fn play(seed: u64, lines: [Line]) -> (Line?, Text) {
   }
 
   if not game.is_over() { screen = game.abandon() }
-  expect_fair_debrief(screen)
+  expect_fair_debrief(screen, setup)
   expect game.bargain.market == setup
   (last, screen)
 }
@@ -249,4 +273,12 @@ test "long games keep the rules, and end in every way" {
   expect endings.count(((_, screen)) => screen.contains("We're closed")) >= 20
   expect endings.count(((_, screen)) => screen.contains("You walk off")) >= 20
   expect endings.count(((_, screen)) => screen.contains("Patience left: you 0")) >= 20
+}
+
+// Drawn lines hardly ever hit on the best terms.
+test "playing again for the best missed terms misses nothing" (seed: u64) {
+  (_, walkout) = play(seed, [:walks])
+  best = printed_deal(walkout, "Missed", Market(seed).stall) else panic("there's always a deal")
+  (_, screen) = play(seed, [:offers(0, best.terms), :accepts])
+  expect screen.contains("You missed nothing")
 }
