@@ -33,7 +33,8 @@
 - Saturday never costs her more than tonight, nor `half` more than `later`.
 - She makes at most one suggestion about each good, about delivery and about payment.
 - At about two stalls in three she feigns attachment to one piece of junk. That raises what she asks
-  for it but not what she'll take, and late on she may throw it in for nothing.
+  for it but not what she'll take, and late on she may throw it in for nothing. The gap that you
+  have to close is measured to the price that she asks, bluff and all.
 - Asking about a good that she seems to love gives a clue (dust means a bluff), which is right four
   times in five. Her other answers are honest. Any question shows her your interest.
 - She may call you back only after two offers, if none was an insult and the last covered her own

@@ -39,6 +39,7 @@ pub type Merchant {
   belief: Belief,
   greed: Greed = opening_greed,
   quoted: List<Deal> = [],
+  unbluffed: List<Deal> = [],  // What she'd have quoted each time, but for her bluff.
   heard: List<Deal> = [],
   suggested: List<Topic> = [],
   pub readonly may_chase: Bool = true,
@@ -46,6 +47,7 @@ pub type Merchant {
   claim @quoted.has(@quote)
   claim if @suggestion is some(other) { @quoted.has(other.deal) }
   claim every earlier in @quoted { earlier.merchant_gain(@character.values) >= 0 }
+  claim every honest in @unbluffed { honest.merchant_gain(@character.values) >= 0 }
   claim every method { @character == old @character }
 
   // She forgets no price, and never asks more than she once did for the same terms or for less.
@@ -114,8 +116,9 @@ pub fn Merchant.answer(edit self, offer: Deal) -> Answer {
   profit = @profit_to_ask(offer.terms, softening, is_bluffing: true)
   @quote = Deal { terms: offer.terms, price: cost + profit }
   @quoted.push(@quote)
+  @unbluffed.push(Deal { terms: offer.terms, price: cost + honest_profit })
   @suggestion = none
-  @suggest()
+  @suggest(markup: profit - honest_profit)
   :counters(reaction)
 }
 
@@ -145,10 +148,12 @@ fn Merchant.reconsider(edit self) {
   @guess = guess
 }
 
-fn Merchant.suggest(edit self) {
+// `markup` is what her bluff has added to her quote.
+fn Merchant.suggest(edit self, markup: Int) {
   (change, profit) = @sacrifice() else @improvement() else return
   terms = @quote.terms.toggling(change)
-  hoped = @character.values.total(terms) + profit
+  cost = @character.values.total(terms)
+  hoped = cost + profit
   other = @capped(terms, hoped)
 
   // A suggestion that gives more doesn't undercut the quote beside it.
@@ -159,6 +164,7 @@ fn Merchant.suggest(edit self) {
   prove keeps_to(@quote, other)
 
   @quoted.push(other)
+  @unbluffed.push(Deal { terms, price: max(hoped - markup, cost) })
   @suggested.push(change.topic)
   @suggestion = Suggestion { change, deal: other }
 }
@@ -255,26 +261,31 @@ fn Merchant.profit_to_ask(self, terms: Terms, softening: Greed, is_bluffing: Boo
   })
 
   hoped = room * @greed / 100
-  ceiling = @ceiling(terms) else return hoped
+  ceiling = @ceiling(terms, is_bluffing) else return hoped
   min(hoped, (ceiling - @character.values.total(terms)) * (100 - softening / 2) / 100)
 }
 
 fn Merchant.capped(self, terms: Terms, hoped: Int) -> Deal {
-  Deal { terms, price: min(hoped, @ceiling(terms) else hoped) }
+  claim result.terms == terms
+  claim if terms.covers(@quote.terms) { result.price >= min(hoped, @quote.price) }
+
+  Deal { terms, price: min(hoped, @ceiling(terms, is_bluffing: true) else hoped) }
 }
 
-// The least that she has ever asked for these terms, or for more than these.
-fn Merchant.ceiling(self, terms: Terms) -> Price? {
+// The least that she has ever asked for these terms, or for more than these. With the bluff set
+// aside, it's the least that she would have asked.
+fn Merchant.ceiling(self, terms: Terms, is_bluffing: Bool) -> Price? {
   claim if result is some(price) { price >= @character.values.total(terms) }
   claim every earlier in @quoted {
     if earlier.terms.covers(terms) { result is some(price) and price <= earlier.price }
   }
 
-  prove every earlier in @quoted {
+  prices = if is_bluffing { @quoted } else { @quoted + @unbluffed }
+  prove every earlier in prices {
     if earlier.terms.covers(terms) { earlier.price >= @character.values.total(terms) }
   }
 
-  @quoted.filter(earlier => earlier.terms.covers(terms)).map(earlier => earlier.price).min()
+  prices.filter(earlier => earlier.terms.covers(terms)).map(earlier => earlier.price).min()
 }
 
 // What she thinks there is to be gained on a feature. She always hopes for something.

@@ -69,6 +69,41 @@ test "a bluff raises her price, but can be called" {
   expect bluffer.answer(honest) == :accepts
 }
 
+test "a bluff doesn't raise what she'll take later on" {
+  setup = Market(12)
+  junk = setup.character.feigned else panic("she feigns love for the typewriter")
+  var seller = after([offer(88, [junk])], each(setup, without_bluff(setup)))
+  expect seller.answer(offer(140, [junk])) == :accepts
+}
+
+fn without_bluff(setup: Market) -> Market {
+  Market { ..setup, character: Character { ..setup.character, feigned: none } }
+}
+
+fn Merchant.would_answer(take self, said: Deal) -> Answer { @answer(said) }
+
+test "she takes the same offers for her junk as she would without the bluff" {
+  setup = Market(u64(each(0..20)))
+  junk = setup.character.feigned else return
+  var bluffer = after([], setup), honest = after([], without_bluff(setup))
+  for percent in [55, 68] {
+    low = offer((setup.stall.tag(:piece) + setup.stall.tag(junk)) * percent / 100, [junk])
+    answer = honest.answer(low)
+    expect bluffer.answer(low) == answer
+    if answer is not :counters(_) { return }
+
+    for quote in [honest.quote, honest.suggestion?.deal else honest.quote] {
+      for discount in 0..25 {
+        said = Deal { ..quote, price: quote.price - discount }
+
+        // A higher quote is a wider gap to close, so only the bluffer may find an offer stubborn.
+        if bluffer.reaction_to(said) != honest.reaction_to(said) { continue }
+        expect bluffer.would_answer(said) == honest.would_answer(said)
+      }
+    }
+  }
+}
+
 test "she holds her junk back until she's restless, and then throws it in" {
   offers = [offer(50), offer(56), offer(60), offer(64)]
   for count in 1..4 {
