@@ -35,6 +35,7 @@ test "the other commands" {
   expect typed(each("", "look")) == :look
   expect typed(each("ask owl", "ask about the owl?")) == :play(:ask(:third_extra))
   expect typed("ask about delivery") == :play(:ask(:tonight))
+  expect typed("ask payment") == :play(:ask(:later))
   expect typed(each("ask", "ask owl lamp")) fails :no_subject
   expect typed("quit") == :play(:quit)
   expect typed("check 90") == :check(Deal { ..quote, price: 90 })

@@ -49,6 +49,10 @@ pub type Merchant {
   claim every earlier in @quoted { earlier.merchant_gain(@character.values) >= 0 }
   claim every honest in @unbluffed { honest.merchant_gain(@character.values) >= 0 }
   claim every method { @character == old @character }
+  claim every method { old @may_chase or not @may_chase }
+  claim every method {
+    every topic in old @suggested { @suggested.has(topic) }
+  }
 
   // She forgets no price, and never asks more than she once did for the same terms or for less.
   claim every method {
@@ -90,6 +94,14 @@ pub fn Merchant.answer(edit self, offer: Deal) -> Answer {
   claim every earlier in old @quoted {
     if meets(offer, earlier) { result == :accepts }
   }
+
+  // She makes one suggestion at most about each topic.
+  claim if result is :counters(_) and @suggestion is some(other) {
+    not (old @suggested).has(other.change.topic) and @suggested.has(other.change.topic)
+  }
+
+  // An insult teaches her nothing, and rules out being called back.
+  claim if result == :counters(:insulting) { identical(@belief, old @belief) and not @may_chase }
 
   reaction = @reaction_to(offer)
   softening = @softening(offer, reaction)
