@@ -137,6 +137,8 @@ pub fn Merchant.answer(edit self, offer: Deal) -> Answer {
 // Returns true if she calls a departing buyer back, to split the difference. She does that at most
 // once, and only for a buyer who has haggled politely, and whose last offer covered her costs.
 pub fn Merchant.chase(edit self) -> Bool {
+  claim if result { old @may_chase and not @may_chase }
+
   if not @character.chases or not @may_chase { return false }
   [.., _, last] = @heard else return false
   if last.price < @character.values.total(@quote.terms) { return false }
