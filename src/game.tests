@@ -86,3 +86,17 @@ test "control characters aren't echoed" {
   var game = Game(sample)
   expect not game.respond("\u{1b}[2J").contains("\u{1b}")
 }
+
+// Plays the lines at stall 1, once her quote is $136 for trunk + portrait, tonight, cash.
+fn at_stall_one(lines: [Str]) -> Bargain {
+  var game = Game(Market(1))
+  _ = game.respond("75 with portrait tonight")
+  for line in lines { _ = game.respond(line) }
+  game.bargain
+}
+
+test "turning her down doesn't give up the thing that's asked for" {
+  played = at_stall_one([each("no, the portrait for 115", "no, tonight for 115")])
+  expect played.ending is none
+  expect played == at_stall_one(["115"])
+}
