@@ -40,7 +40,11 @@
 - She may call you back only after two offers, if none was an insult and the last covered her own
   value. She then does at 85% of quiet markets and 25% of packed ones, and splits the difference.
 - An offer with no price has to ask for something more than she has quoted.
-- A price ends a `no` or a `without`, so `no, 80 and the teapot` asks for the teapot.
+- `no teapot` drops the teapot, but `no, teapot` only turns her down, and asks for it.
+- `without` and `no` cover a list of goods, as in `without the lamp, owl`. A price, `with`, `for`, or
+  a way to deliver or to pay ends the list.
+- Where a thing could be either asked for or dropped, as in `without tonight and later` or
+  `80 - teapot`, you're asked which, at no cost.
 - A move that would lose you money has to be typed twice running. Any line in between starts the
   count again, even one that isn't understood.
 - The end of the input counts as `quit`, and the values are still revealed.

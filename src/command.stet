@@ -13,19 +13,17 @@ pub type Mistake =
   | needs_piece
   | no_suggestion
   | no_subject
-
-// These are skipped, so that an offer can be written as it would be said.
-const filler: [Str] = [
-  "offer", "the", "a", "b", "in", "and", "for", "it", "pay", "deliver", "please",
-]
+  | unclear(Feature)  // The line could be asking for it or dropping it.
 
 // An offer names only what it changes in the merchant's quote, or in her suggestion if it has a
 // "b".
 pub fn parse(line: Str, stall: Stall, quote: Deal, suggestion: Deal? = none) -> Command {
   claim if succeeds and result is :play(:accept(taken)) { taken == quote or taken == suggestion }
 
-  spaced = line.lower_ascii().replace(",", " ")
-  words = spaced.words().map(word => word.trim_chars(ascii_set("!?"))).filter(word => word != "")
+  // A pause is kept as a word, because "no, teapot" is the opposite of "no teapot".
+  spaced = line.lower_ascii().replace(",", " , ").replace("!", " , ").replace("?", " , ")
+  spoken = spaced.words().list()
+  words = spoken.filter(word => word != ",")
   base = if words.has("b") { suggestion else fail Mistake.no_suggestion } else { quote }
   match words {
     [] | ["look"] => :look
@@ -34,8 +32,8 @@ pub fn parse(line: Str, stall: Stall, quote: Deal, suggestion: Deal? = none) -> 
     ["walk"] | ["walk", "away"] => :play(:walk)
     ["quit"] => :play(:quit)
     ["ask", ..] => :play(:ask(parse_subject(words[1..], stall)))
-    ["check", ..] => :check(parse_offer(words[1..], stall, base))
-    else => :play(:offer(parse_offer(words, stall, base)))
+    ["check", ..] => :check(parse_offer(spoken[1..], stall, base))
+    else => :play(:offer(parse_offer(spoken, stall, base)))
   }
 }
 
@@ -48,26 +46,66 @@ fn parse_subject(words: [Str], stall: Stall) -> Feature {
   }
 }
 
-// What the words so far say about the next one. "Without the lamp and owl tonight" drops both
-// goods, but asks for the delivery.
-type Sense = adding | dropping | dropping_goods
+// The words that let an offer be written as it would be said.
+type Link = adds | drops | no | dash | pause | also | ends_list | pronoun | filler
+
+table link_of(word: Str) -> Link? {
+  "with" or "add" or "plus" or "throw" or "+" => :adds
+  "without" or "drop" or "minus"              => :drops
+  "no"                                        => :no
+  "-"                                         => :dash
+  ","                                         => :pause
+  "and"                                       => :also
+  "for" or "pay" or "deliver"                 => :ends_list
+  "it"                                        => :pronoun
+  "offer" or "please"                         => :filler
+  "the" or "a" or "b" or "in"                 => :filler
+  else                                        => none
+}
+
+// What the words so far say about the next thing that's named.
+type Sense =
+  | asking
+  | dropping
+  | after_no     // It drops the very next word, or else it only turns her down.
+  | after_goods  // Of a list of goods to drop, which a way to deliver or to pay would end.
+  | mid_list     // Here a way to deliver or to pay could end the list or belong to it.
+  | unclear
+
+table sense_after(sense: Sense, link: Link) -> Sense {
+  _                         | :adds           => :asking
+  _                         | :drops          => :dropping
+  _                         | :no             => :after_no
+  :after_no                 | :pause or :dash => :asking
+  :after_no                 | _               => :unclear
+  _                         | :dash           => :unclear
+  :dropping                 | :pronoun        => :unclear  // as in "drop it tonight"
+  :after_goods or :mid_list | :ends_list      => :asking
+  :after_goods              | :also           => :mid_list
+  _                         | _               => sense
+}
+
+// Returns none where the words could mean either, since a wrong guess could end in a deal.
+table asks_for(sense: Sense, is_good: Bool) -> Bool? {
+  :asking                   | _     => true
+  :dropping or :after_no    | _     => false
+  :after_goods or :mid_list | true  => false
+  :after_goods              | false => true
+  :mid_list                 | false => none
+  :unclear                  | _     => none
+}
 
 fn parse_offer(words: [Str], stall: Stall, base: Deal) -> Deal {
-  var terms = base.terms, price: Price? = none, sense = Sense.adding
+  var terms = base.terms, price: Price? = none, sense = Sense.asking
   for word in words {
-    if filler.has(word) { continue }
-    if sense_of(word) is some(said) {
-      sense = said
-      continue
-    }
-
-    if word[0] is '$' | '0'..='9' {
+    if link_of(word) is some(link) {
+      sense = sense_after(sense, link)
+    } else if word[0] is '$' | '0'..='9' {
       if price is not none { fail Mistake.two_prices }
       price = parse_price(word) else fail Mistake.bad_price
-      sense = :adding  // "No, 80 and the teapot" asks for the teapot.
+      sense = :asking
     } else {
-      terms = changed(terms, word, sense, stall)
-      if sense == :dropping { sense = :dropping_goods }
+      sense = change(edit terms, word, sense, stall)
     }
   }
 
@@ -76,26 +114,26 @@ fn parse_offer(words: [Str], stall: Stall, base: Deal) -> Deal {
   Deal { terms, price: price else base.price }
 }
 
-table sense_of(word: Str) -> Sense? {
-  "with" or "add" or "plus" or "throw" or "+" => :adding
-  "without" or "drop" or "minus" or "no" or "-" => :dropping
-  else                                        => none
-}
-
 fn parse_price(word: Str) -> Price? { Price.of(try word.trim_prefix("$").parse_digits(10)) }
 
-fn changed(terms: Terms, word: Str, sense: Sense, stall: Stall) -> Terms {
-  if sense != :dropping and word == "carry" { return Terms { ..terms, delivery: :carry } }
-  if sense != :dropping and word == "cash" { return Terms { ..terms, payment: :cash } }
+// Applies a word that names part of the terms, and returns the sense for the next word.
+fn change(edit terms: Terms, word: Str, sense: Sense, stall: Stall) -> Sense {
+  if word is "carry" | "cash" and sense is not :dropping | :after_no {
+    if word == "carry" { terms.delivery = :carry } else { terms.payment = :cash }
+    return :asking
+  }
 
-  name = if word[0] is '+' | '-' { word[1..] } else { word }
+  is_signed = word[0] is '+' | '-'
+  name = if is_signed { word[1..] } else { word }
   feature = stall.feature_named(name) else fail Mistake.unknown_word(word)
-  is_wanted = match word[0] {
-    '+' => true
-    '-' => false
-    else => sense == :adding or (sense == :dropping_goods and stall.good(feature) is none)
+  is_good = stall.good(feature) is not none
+  is_wanted = if is_signed {
+    word[0] == '+'
+  } else {
+    asks_for(sense, is_good) else fail Mistake.unclear(feature)
   }
 
   if feature == :piece and not is_wanted { fail Mistake.needs_piece }
-  terms.setting(feature, is_wanted)
+  terms = terms.setting(feature, is_wanted)
+  if is_wanted or is_signed { :asking } else if is_good { :after_goods } else { :mid_list }
 }

@@ -29,6 +29,26 @@ test "a price ends a \"no\" or a \"without\"" {
   expect typed("without the lamp, 80 and the teapot") == typed("80 -lamp +teapot")
 }
 
+test "a \"no\" only drops the very next word" {
+  expect typed(each("no, the lamp for 80", "no! lamp 80", "no - saturday for 80")) == typed("80")
+  expect typed(each("no the lamp for 80", "80 - lamp")) fails :unclear(:second_extra)
+  expect typed(each("no, accept", "no deal", "no, deal")) fails :unknown_word(_)
+}
+
+test "a list of things to drop ends at something that's asked for" {
+  expect typed("80 without the lamp, tonight and the owl") == typed("80 -lamp +tonight")
+  expect typed("80 without the lamp, carry, owl") == typed("80 -lamp -saturday")
+  expect typed("80, drop the lamp for the teapot") == typed("80 -lamp +teapot")
+  expect typed("80 without saturday, pay later") == typed("80 -saturday +later")
+}
+
+test "delivery or payment is queried where it might be part of such a list" {
+  expect typed(each("80 without saturday and half", "80 drop the owl and half")) fails :unclear(
+    :half
+  )
+  expect typed("80 without saturday and without half") == typed("80 carry cash")
+}
+
 test "the other commands" {
   expect typed(each("accept", "accept A", "Deal!")) == :play(:accept(quote))
   expect typed(each("walk", "walk away")) == :play(:walk)

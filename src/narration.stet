@@ -244,6 +244,8 @@ pub fn mistake(stall: Stall, what: Mistake) -> Text {
     :needs_price => "Name a price, unless you're asking for something more than she has quoted."
     :no_suggestion => "She has no suggestion B on the table."
     :no_subject => "Ask about one thing: a good, delivery or payment."
+    :unclear(feature) =>
+      "Do you mean \"with {stall.name(feature)}\" or \"without {stall.name(feature)}\"?"
     :needs_piece => "The {stall.name(:piece)} is what you came for, so it stays in the deal."
   }
 }

@@ -21,6 +21,7 @@ table Phrase  | text: Str                   | wants: Str | drops: Str         | 
   no_lamp     | "no lamp"                   | ""         | "lamp"             | true
   without_owl | "without the owl"           | ""         | "owl"              | true
   bare_later  | "later"                     | "later"    | ""                 | false
+  drop_round  | "drop it tonight"           | "tonight"  | ""                 | false
   swap        | "drop the lamp for a gnome" | "gnome"    | "lamp"             | false
   no_saturday | "no saturday"               | ""         | "saturday"         | true
   drop_terms  | "without saturday and half" | ""         | "saturday half"    | true
@@ -32,8 +33,8 @@ fn Phrase.is_price(self) -> Bool { self is :price | :for_price }
 
 fn Phrase.is_bare_good(self) -> Bool { self is :teapot | :the_lamp }
 
-// The last word of these could as well be something that's asked for.
-fn Phrase.has_two_readings(self) -> Bool { self is :drop_terms | :drop_mixed }
+// The last word of each of these could be either asked for or dropped.
+fn Phrase.has_two_readings(self) -> Bool { self is :drop_round | :drop_terms | :drop_mixed }
 
 // Ways to begin a line or to join two phrases, which say nothing about the deal.
 const starts: [Str] = ["", "offer ", "no, ", "No! ", "no , ", "no? ", "no - ", "no, no, "]
@@ -76,20 +77,20 @@ test "one thing and a price are understood, however the line begins" {
   }
 }
 
-test "any two things are read as meant or refused, and most are understood" {
-  var lines = 0, understood = 0
+test "any two things are read as meant, and only refused if they're unclear" {
   for first in Phrase.all.filter(each => not each.is_price()) {
     for second in Phrase.all.filter(each => not each.is_price()) {
       if first.runs_on and second.is_bare_good() { continue }
       for joint in joints {
-        if meaning([first, second]) is not none { lines += 1 }
+        is_clear = meaning([first, second]) is not none
+          and not (first.has_two_readings() or second.has_two_readings())
+          and not (first.runs_on and second == :bare_later)
+          and joint != " - "  // It could be a minus sign.
         line = "80 {first.text}{joint}{second.text}"
-        if is_understood(line, [:price, first, second]) { understood += 1 }
+        expect is_understood(line, [:price, first, second]) or not is_clear
       }
     }
   }
-
-  expect understood >= lines * 8 / 10
 }
 
 test "a line is read as meant or refused" (start: u8, said: List<(Phrase, u8)>) {

@@ -31,6 +31,7 @@ table Idle   | text: Str         | answer: Str {
   cents      | "70.50"           | "A price is a whole number"
   two_prices | "70 80"           | "One price at a time"
   no_price   | "carry"           | "Name a price"
+  unclear    | "70 - teapot"     | "Do you mean"
   no_subject | "ask"             | "Ask about one thing"
 }
 
