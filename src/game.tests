@@ -100,3 +100,7 @@ test "turning her down doesn't give up the thing that's asked for" {
   expect played.ending is none
   expect played == at_stall_one(["115"])
 }
+
+test "half in cash isn't taken for all in cash" {
+  expect at_stall_one([each("130, pay half in cash", "130, pay half later")]) == at_stall_one([])
+}
