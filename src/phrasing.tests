@@ -22,6 +22,8 @@ table Phrase  | text: Str                   | wants: Str | drops: Str         | 
   without_owl | "without the owl"           | ""         | "owl"              | true
   bare_later  | "later"                     | "later"    | ""                 | false
   drop_round  | "drop it tonight"           | "tonight"  | ""                 | false
+  saturday    | "with saturday"             | "saturday" | ""                 | false
+  half        | "pay half"                  | "half"     | ""                 | false
   swap        | "drop the lamp for a gnome" | "gnome"    | "lamp"             | false
   no_saturday | "no saturday"               | ""         | "saturday"         | true
   drop_terms  | "without saturday and half" | ""         | "saturday half"    | true
@@ -62,9 +64,9 @@ fn meaning(phrases: [Phrase]) -> Terms? {
 // Returns false if the line was refused.
 fn is_understood(line: Str, phrases: [Phrase]) -> Bool {
   order = command.parse(line, sample.stall, quote) catch _ { return false }
-  terms = meaning(phrases) else return true
   price = if phrases.any(phrase => phrase.is_price()) { 80 } else { quote.price }
-  expect (line, order) == (line, :play(:offer(Deal { terms, price })))
+  meant = meaning(phrases).map(terms => command.Command.play(:offer(Deal { terms, price })))
+  expect (line, some(order)) == (line, meant)
   true
 }
 
