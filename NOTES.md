@@ -45,6 +45,8 @@
   a way to deliver or to pay ends the list.
 - Where a thing could be either asked for or dropped, as in `without tonight and later` or
   `80 - teapot`, you're asked which, at no cost.
+- A line that says two things about one good, about delivery or about payment, as `half in cash`
+  does, is refused at no cost.
 - A move that would lose you money has to be typed twice running. Any line in between starts the
   count again, even one that isn't understood.
 - The end of the input counts as `quit`, and the values are still revealed.

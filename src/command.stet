@@ -14,6 +14,7 @@ pub type Mistake =
   | no_suggestion
   | no_subject
   | unclear(Feature)  // The line could be asking for it or dropping it.
+  | contradiction(Feature)
 
 // An offer names only what it changes in the merchant's quote, or in her suggestion if it has a
 // "b".
@@ -95,8 +96,11 @@ table asks_for(sense: Sense, is_good: Bool) -> Bool? {
   :unclear                  | _     => none
 }
 
+// Something that the line asks for or drops.
+data Wish { feature: Feature, is_wanted: Bool }
+
 fn parse_offer(words: [Str], stall: Stall, base: Deal) -> Deal {
-  var terms = base.terms, price: Price? = none, sense = Sense.asking
+  var wishes = List<Wish>(), price: Price? = none, sense = Sense.asking
   for word in words {
     if link_of(word) is some(link) {
       sense = sense_after(sense, link)
@@ -105,9 +109,11 @@ fn parse_offer(words: [Str], stall: Stall, base: Deal) -> Deal {
       price = parse_price(word) else fail Mistake.bad_price
       sense = :asking
     } else {
-      sense = change(edit terms, word, sense, stall)
+      sense = add_wishes(edit wishes, word, sense, stall)
     }
   }
+
+  terms = granting(wishes, base.terms)
 
   // Otherwise "without the lamp" would offer her full price for less, and she'd snap it up.
   if price is none and base.terms.covers(terms) { fail Mistake.needs_price }
@@ -116,10 +122,11 @@ fn parse_offer(words: [Str], stall: Stall, base: Deal) -> Deal {
 
 fn parse_price(word: Str) -> Price? { Price.of(try word.trim_prefix("$").parse_digits(10)) }
 
-// Applies a word that names part of the terms, and returns the sense for the next word.
-fn change(edit terms: Terms, word: Str, sense: Sense, stall: Stall) -> Sense {
+// Reads a word that names part of the terms, and returns the sense for the next word.
+fn add_wishes(edit wishes: List<Wish>, word: Str, sense: Sense, stall: Stall) -> Sense {
   if word is "carry" | "cash" and sense is not :dropping | :after_no {
-    if word == "carry" { terms.delivery = :carry } else { terms.payment = :cash }
+    dropped: [Feature; 2] = if word == "carry" { [:saturday, :tonight] } else { [:half, :later] }
+    for feature in dropped { wishes.push(Wish { feature, is_wanted: false }) }
     return :asking
   }
 
@@ -134,6 +141,17 @@ fn change(edit terms: Terms, word: Str, sense: Sense, stall: Stall) -> Sense {
   }
 
   if feature == :piece and not is_wanted { fail Mistake.needs_piece }
-  terms = terms.setting(feature, is_wanted)
+  wishes.push(Wish { feature, is_wanted })
   if is_wanted or is_signed { :asking } else if is_good { :after_goods } else { :mid_list }
+}
+
+// Fails if one wish undoes another, as in "half in cash".
+fn granting(wishes: [Wish], base: Terms) -> Terms {
+  var terms = base
+  for wish in wishes { terms = terms.setting(wish.feature, wish.is_wanted) }
+  for wish in wishes {
+    if terms.includes(wish.feature) != wish.is_wanted { fail Mistake.contradiction(wish.feature) }
+  }
+
+  terms
 }

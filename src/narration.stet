@@ -246,6 +246,7 @@ pub fn mistake(stall: Stall, what: Mistake) -> Text {
     :no_subject => "Ask about one thing: a good, delivery or payment."
     :unclear(feature) =>
       "Do you mean \"with {stall.name(feature)}\" or \"without {stall.name(feature)}\"?"
+    :contradiction(feature) => "That says two things about {subject(stall, feature)}. Pick one."
     :needs_piece => "The {stall.name(:piece)} is what you came for, so it stays in the deal."
   }
 }

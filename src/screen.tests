@@ -32,6 +32,7 @@ table Idle   | text: Str         | answer: Str {
   two_prices | "70 80"           | "One price at a time"
   no_price   | "carry"           | "Name a price"
   unclear    | "70 - teapot"     | "Do you mean"
+  both_ways  | "70 half cash"    | "That says two things"
   no_subject | "ask"             | "Ask about one thing"
 }
 
