@@ -104,3 +104,9 @@ test "turning her down doesn't give up the thing that's asked for" {
 test "half in cash isn't taken for all in cash" {
   expect at_stall_one([each("130, pay half in cash", "130, pay half later")]) == at_stall_one([])
 }
+
+test "asking her to drop $10 isn't an offer of $10" {
+  played = at_stall_one(["drop 10", "plus 5"])
+  expect played.ending is none
+  expect played == at_stall_one([])
+}
