@@ -108,3 +108,20 @@ test "a line is read as meant or refused" (start: u8, said: List<(Phrase, u8)>) 
     _ = is_understood(line, phrases)
   }
 }
+
+// Every way to add or drop a good could as well be said of some dollars.
+test "an amount to add or take off is never taken for the price" {
+  amount = each("10", "$10", "10 and the gnome")
+  var verbs = List<Text>()
+  for verb in ["with", "add", "plus", "throw in", "without", "drop", "minus", "+", "-"] {
+    verbs.append([verb, "{verb} it", "{verb} a", "please {verb}", "b {verb}", "teapot {verb}"])
+  }
+
+  for start in starts {
+    for verb in verbs {
+      line = "{start}{verb} {amount}"
+      order: command.Command? = command.parse(line, sample.stall, quote, quote) catch _ { none }
+      expect (line, order) == (line, none)
+    }
+  }
+}
