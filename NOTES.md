@@ -39,6 +39,8 @@
   times in five. Her other answers are honest. Any question shows her your interest.
 - She may call you back only after two offers, if none was an insult and the last covered her own
   value. She then does at 85% of quiet markets and 25% of packed ones, and splits the difference.
+- A price is always for the whole deal, so `add the teapot for 10` offers $10 for everything. An
+  amount straight after a word that adds or drops, as in `drop 10`, is refused at no cost.
 - An offer with no price has to ask for something more than she has quoted.
 - `no teapot` drops the teapot, but `no, teapot` only turns her down, and asks for it.
 - `without` and `no` cover a list of goods, as in `without the lamp, owl`. A price, `with`, `for`, or

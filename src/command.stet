@@ -9,6 +9,7 @@ pub type Mistake =
   | unknown_word(Text)
   | bad_price
   | two_prices
+  | relative_price
   | needs_price
   | needs_piece
   | no_suggestion
@@ -66,48 +67,51 @@ table link_of(word: Str) -> Link? {
 
 // What the words so far say about the next thing that's named.
 type Sense =
-  | asking
+  | plain
+  | adding
   | dropping
-  | after_no     // It drops the very next word, or else it only turns her down.
+  | maybe_dropping
+  | after_no     // It drops the very next word, and only turns her down if a pause comes first.
+  | past_no      // Neither came next, as in "no the teapot".
   | after_goods  // Of a list of goods to drop, which a way to deliver or to pay would end.
   | mid_list     // Here a way to deliver or to pay could end the list or belong to it.
-  | unclear
 
 table sense_after(sense: Sense, link: Link) -> Sense {
-  _                         | :adds           => :asking
+  _                         | :adds           => :adding
   _                         | :drops          => :dropping
   _                         | :no             => :after_no
-  :after_no                 | :pause or :dash => :asking
-  :after_no                 | _               => :unclear
-  _                         | :dash           => :unclear
-  :dropping                 | :pronoun        => :unclear  // as in "drop it tonight"
-  :after_goods or :mid_list | :ends_list      => :asking
+  :after_no                 | :pause or :dash => :plain
+  :after_no                 | _               => :past_no
+  _                         | :dash           => :maybe_dropping
+  :dropping                 | :pronoun        => :maybe_dropping  // "Drop it tonight."
+  :after_goods or :mid_list | :ends_list      => :plain
   :after_goods              | :also           => :mid_list
   _                         | _               => sense
 }
 
 // Returns none where the words could mean either, since a wrong guess could end in a deal.
 table asks_for(sense: Sense, is_good: Bool) -> Bool? {
-  :asking                   | _     => true
-  :dropping or :after_no    | _     => false
-  :after_goods or :mid_list | true  => false
-  :after_goods              | false => true
-  :mid_list                 | false => none
-  :unclear                  | _     => none
+  :plain or :adding           | _     => true
+  :dropping or :after_no      | _     => false
+  :after_goods or :mid_list   | true  => false
+  :after_goods                | false => true
+  :mid_list                   | false => none
+  :maybe_dropping or :past_no | _     => none
 }
 
 // Something that the line asks for or drops.
 data Wish { feature: Feature, is_wanted: Bool }
 
 fn parse_offer(words: [Str], stall: Stall, base: Deal) -> Deal {
-  var wishes = List<Wish>(), price: Price? = none, sense = Sense.asking
+  var wishes = List<Wish>(), price: Price? = none, sense = Sense.plain
   for word in words {
     if link_of(word) is some(link) {
       sense = sense_after(sense, link)
     } else if word[0] is '$' | '0'..='9' {
       if price is not none { fail Mistake.two_prices }
+      if sense is :adding | :dropping | :maybe_dropping { fail Mistake.relative_price }
       price = parse_price(word) else fail Mistake.bad_price
-      sense = :asking
+      sense = :plain
     } else {
       sense = add_wishes(edit wishes, word, sense, stall)
     }
@@ -127,7 +131,7 @@ fn add_wishes(edit wishes: List<Wish>, word: Str, sense: Sense, stall: Stall) ->
   if word is "carry" | "cash" and sense is not :dropping | :after_no {
     dropped: [Feature; 2] = if word == "carry" { [:saturday, :tonight] } else { [:half, :later] }
     for feature in dropped { wishes.push(Wish { feature, is_wanted: false }) }
-    return :asking
+    return :plain
   }
 
   is_signed = word[0] is '+' | '-'
@@ -142,7 +146,7 @@ fn add_wishes(edit wishes: List<Wish>, word: Str, sense: Sense, stall: Stall) ->
 
   if feature == :piece and not is_wanted { fail Mistake.needs_piece }
   wishes.push(Wish { feature, is_wanted })
-  if is_wanted or is_signed { :asking } else if is_good { :after_goods } else { :mid_list }
+  if is_wanted or is_signed { :plain } else if is_good { :after_goods } else { :mid_list }
 }
 
 // Fails if one wish undoes another, as in "half in cash".

@@ -25,7 +25,7 @@ test "\"without\" covers the goods after it, and delivery only if that comes fir
 
 test "a price ends a \"no\" or a \"without\"" {
   expect typed("no, 80 and the lamp") == typed("80")
-  expect typed("no, 80 tonight") == typed("80 tonight")
+  expect typed(each("no, 80 tonight", "no 80 tonight", "no pay 80 tonight")) == typed("80 tonight")
   expect typed("without the lamp, 80 and the teapot") == typed("80 -lamp +teapot")
 }
 

@@ -241,6 +241,7 @@ pub fn mistake(stall: Stall, what: Mistake) -> Text {
       "She doesn't follow \"{printf.replace_control_chars(word)}\". Try look, or help."
     :bad_price => "A price is a whole number of dollars, from 0 to {deal.max_price}."
     :two_prices => "One price at a time, please."
+    :relative_price => "Name the whole price, and not an amount to add or take off."
     :needs_price => "Name a price, unless you're asking for something more than she has quoted."
     :no_suggestion => "She has no suggestion B on the table."
     :no_subject => "Ask about one thing: a good, delivery or payment."

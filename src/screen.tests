@@ -30,6 +30,7 @@ table Idle   | text: Str         | answer: Str {
   odd_ask    | "ask haddock"     | "She doesn't follow"
   cents      | "70.50"           | "A price is a whole number"
   two_prices | "70 80"           | "One price at a time"
+  relative   | "drop 10"         | "Name the whole price"
   no_price   | "carry"           | "Name a price"
   unclear    | "70 - teapot"     | "Do you mean"
   both_ways  | "70 half cash"    | "That says two things"
