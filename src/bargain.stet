@@ -27,6 +27,7 @@ pub type Bargain {
   claim every method { @market == old @market }
 
   claim if @is_last_word { not @seller.may_chase }
+  claim every method { (old @seller).may_chase or not @seller.may_chase }
 
   // A price that she has quoted stays quoted.
   claim every method {
@@ -83,6 +84,10 @@ pub fn Bargain.play(edit self, move: Move) -> Event {
   claim if move == :walk { result == :called_back or @ending == :buyer_left }
   claim if move is :accept(quote) { @ending == :struck(quote) }
   claim if move == :quit { @ending == :buyer_left }
+
+  // She never calls back a buyer who has insulted her.
+  claim if result == :countered(:insulting) { not @seller.may_chase }
+  claim if result == :called_back { (old @seller).may_chase }
 
   // She only walks out once she's restless, and only grows restless with a counteroffer, which is
   // where the warning is printed.
