@@ -50,7 +50,19 @@ pub fn Game.respond(edit self, line: Str) -> Text {
     old @doubted is some(move) and said == :play(move)
   }
 
-  // Otherwise nothing stands in the way of accepting.
+  // Only such a move is held back, and only the first time.
+  claim if @doubted is some(move) {
+    old @doubted != move
+      and move is :offer(asked) | :accept(asked)
+      and asked.price > was.market.buyer.values.total(asked.terms)
+  }
+
+  // Any other is played once, just as it was read, so the claims of `Bargain.play` hold of lines.
+  claim before Bargain.play(bargain, move) { identical(bargain, was) and said == :play(move) }
+  claim Bargain.play.calls.size == if said is :play(_) and @doubted is none { 1 } else { 0 }
+  claim every Bargain.play(bargain, _) returned _ { identical(bargain, @bargain) }
+
+  // So nothing else stands in the way of accepting.
   claim if said is :play(:accept(quote))
       and (quote.price <= was.market.buyer.values.total(quote.terms)
         or old @doubted == :accept(quote)) {
@@ -110,6 +122,11 @@ fn Game.losing_deal(self, move: Move) -> Deal? {
 
 fn Game.play(edit self, edit out: Page, move: Move) {
   proved require if move is :accept(quote) { @bargain.seller.has_quoted(quote) }
+
+  // The player is told what came of the move, which includes any warning.
+  claim after Bargain.play(played, _) returned happened {
+    any narration.event(_, told, what) returned _ { identical(told, played) and what == happened }
+  }
 
   event = @bargain.play(move)
   narration.event(edit out, @bargain, event)
