@@ -6,6 +6,16 @@ import ./narration { terms_text }
 import ./page { Page, signed }
 
 pub fn tell(edit out: Page, bargain: Bargain, ending: Ending) {
+  proved require bargain.ending == ending
+
+  // The missed deals are picked by the values that were played, against the way it really ended.
+  claim missed.worth_showing called
+  claim before missed.worth_showing(stakes, outcome, _) {
+    stakes.buyer == bargain.market.buyer.values
+      and stakes.merchant == bargain.market.character.values
+      and if ending is :struck(struck) { outcome == struck } else { outcome is none }
+  }
+
   out.line()
   out.line("CARDS ON THE TABLE")
   out.line()
