@@ -9,6 +9,14 @@
 - **Is offering her own price the same as accepting it?** Only while you can haggle. Once your
   patience is gone or she has called you back, every offer is turned away at no cost, and you're told
   to accept or walk.
+- **Should B outlast a call-back?** Taken as no: her last word is A alone, even where B was better
+  for you. It could stay on the table instead.
+- **How well must she learn?** She expects a buyer to open at 65% of the worth and to ask for what
+  they want, so one who doesn't can mislead her. She could learn the buyer's style as well.
+- **May she refuse a higher offer where she'd have taken a lower one?** Rarely, yes, because she
+  learns from an offer before she judges it. She could judge it by what she believed before.
+- **Is `add the teapot for 10` an offer of $10?** Taken as yes, since a price is for the whole deal,
+  so it insults her. The game could ask before it plays an offer that's far below the tags.
 
 ## Rules that must always hold
 1. The merchant never accepts a deal that's worse for her than walking away, and never offers one.
@@ -27,20 +35,23 @@
   the offer in front of her or walks out. If that offer is polite, half the profit she'd ask will do.
 - An offer under half of the tags, or under 70% of her own value, is an insult. It costs double
   patience, makes her greedier and teaches her nothing.
-- Repeating terms without closing an eighth of the gap, and at least $3, also costs double patience.
+- Repeating terms for less than $3 more also costs double patience. So does repeating the terms in A
+  without closing an eighth of the gap.
 - She comes down faster when you do, and usually takes a little less than she asks.
 - She never asks more than she once did for the same terms, or for less than those.
 - Saturday never costs her more than tonight, nor `half` more than `later`.
 - She makes at most one suggestion about each good, about delivery and about payment.
 - At about two stalls in three she feigns attachment to one piece of junk. That raises what she asks
-  for it but not what she'll take, and late on she may throw it in for nothing. The gap that you
-  have to close is measured to the price that she asks, bluff and all.
+  for it but not what she'll take, and late on she may throw it in for nothing. It can still cost
+  you in two ways. The gap that you have to close is measured to the price that she asks, bluff and
+  all. And she doesn't suggest the junk early, so there's no suggested price to hold her to.
+- A remark that you seem keen on something, or don't, means that her guess at it has just moved by $6
+  or more. It doesn't say whether that guess is high or low.
 - Asking about a good that she seems to love gives a clue (dust means a bluff), which is right four
   times in five. Her other answers are honest. Any question shows her your interest.
 - She may call you back only after two offers, if none was an insult and the last covered her own
   value. She then does at 85% of quiet markets and 25% of packed ones, and splits the difference.
-- A price is always for the whole deal, so `add the teapot for 10` offers $10 for everything. An
-  amount straight after a word that adds or drops, as in `drop 10`, is refused at no cost.
+- An amount straight after a word that adds or drops, as in `drop 10`, is refused at no cost.
 - An offer with no price has to ask for something more than she has quoted.
 - `no teapot` drops the teapot, but `no, teapot` only turns her down, and asks for it.
 - `without` and `no` cover a list of goods, as in `without the lamp, owl`. A price, `with`, `for`, or
