@@ -1,20 +1,6 @@
 # Notes
 
 ## Open questions about the spec
-- **What is walking away worth?** Taken as $0 to both sides: the merchant keeps her goods, and you
-  keep your money. She may accept a deal that's exactly as good for her as walking away.
-- **What does "missed" mean after a walkout?** Taken as better than walking away: neither side
-  loses by it, and at least one gains.
-- **Which side are you?** Always the buyer, for one bargain in each run.
-- **Is offering her own price the same as accepting it?** Only while you can haggle. Once your
-  patience is gone or she has called you back, every offer is turned away at no cost, and you're told
-  to accept or walk.
-- **Should B outlast a call-back?** Taken as no: her last word is A alone, even where B was better
-  for you. It could stay on the table instead.
-- **How well must she learn?** She expects a buyer to open at 65% of the worth and to ask for what
-  they want, so one who doesn't can mislead her. She could learn the buyer's style as well.
-- **May she refuse a higher offer where she'd have taken a lower one?** Rarely, yes, because she
-  learns from an offer before she judges it. She could judge it by what she believed before.
 - **Is `add the teapot for 10` an offer of $10?** Taken as yes, since a price is for the whole deal,
   so it insults her. The game could ask before it plays an offer that's far below the tags.
 
@@ -26,11 +12,21 @@
 5. The merchant can't see my values or my patience. She learns only from what I say.
 6. I'm only held to a deal that I offered or accepted, and a line that isn't understood costs nothing.
 7. The merchant never walks out without a warning first.
+8. Until the bargain ends, I can have any deal that she has quoted, at the price that she quoted.
+9. Neither A nor B is ever dearer than she has asked for the same terms, or for more than those.
 
 ## Other rules that a player would notice
+- You're always the buyer, for one bargain in each run.
+- Walking away is worth $0 to both sides, and she may accept a deal that's worth just that to her.
+- After a walkout, "missed" means better than walking away: neither side loses, and at least one gains.
 - Prices are whole dollars, from 0 to 1,000,000. The main piece is in every deal.
-- You have patience for 6 to 9 turns, and each offer or question takes one. After that you can only
-  accept or walk.
+- You have patience for 6 to 9 turns, and each offer or question takes one.
+- Once your patience is gone or she has called you back, an offer that meets any price she has quoted
+  (at least that price, for those terms or for less) ends the bargain in the deal that you typed. Like
+  `accept`, it takes no patience from either side and teaches her nothing. Any other late offer is
+  turned away, with no warning and at no cost.
+- B outlasts a call-back, at its price, and she doesn't pitch it again. It goes only if the new A gives
+  everything that B does, for no more money.
 - She has patience for 5 to 9 offers, and shows it when 2 or 3 are left. When it runs out she takes
   the offer in front of her or walks out. If that offer is polite, half the profit she'd ask will do.
 - An offer under half of the tags, or under 70% of her own value, is an insult. It costs double
@@ -38,7 +34,9 @@
 - Repeating terms for less than $3 more also costs double patience. So does repeating the terms in A
   without closing an eighth of the gap.
 - She comes down faster when you do, and usually takes a little less than she asks.
-- She never asks more than she once did for the same terms, or for less than those.
+- She expects a buyer to open at 65% of the worth and to ask for what they want. One who doesn't can
+  mislead her, and that's part of the game.
+- She learns from an offer before she judges it, so she can, rarely, refuse more than she'd have taken.
 - Saturday never costs her more than tonight, nor `half` more than `later`.
 - She makes at most one suggestion about each good, about delivery and about payment.
 - At about two stalls in three she feigns attachment to one piece of junk. That raises what she asks
