@@ -110,3 +110,18 @@ test "asking her to drop $10 isn't an offer of $10" {
   expect played.ending is none
   expect played == at_stall_one([])
 }
+
+const low_warning = "That's the whole price, and under half the tags. Say it again if you mean it."
+
+test "a price that was meant for one thing is held back before it can insult her" {
+  var game = Game(Market(1))
+  _ = game.respond("75 with portrait tonight")
+  expect game.respond("add the teapot for 10").lines()
+    == ["  $10 for trunk + teapot + portrait, tonight, cash (you +$155)", low_warning]
+  expect game.respond("throw in the teapot for 5").lines()
+    == ["  $5 for trunk + teapot + portrait, tonight, cash (you +$160)", low_warning]
+  expect game.bargain == at_stall_one([])
+
+  for line in ["90", "105", "accept"] { _ = game.respond(line) }
+  expect game.bargain.ending == :struck(offer(116, [:fourth_extra, :tonight]))
+}
