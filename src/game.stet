@@ -4,6 +4,7 @@ import ./command
 import ./deal { Deal }
 import ./debrief
 import ./market { Market }
+import ./merchant { Merchant }
 import ./narration
 import ./page { Page }
 
@@ -48,6 +49,12 @@ pub fn Game.respond(edit self, line: Str) -> Text {
   claim if @bargain.ending is some(:struck(struck))
       and struck.price > was.market.buyer.values.total(struck.terms) {
     old @doubted is some(move) and said == :play(move)
+  }
+
+  // So was any offer under half the tags that she hears.
+  claim before Merchant.answer(_, heard) {
+    said == :play(:offer(heard))
+      and (heard.price * 2 >= was.market.stall.tags(heard.terms) or old @doubted == :offer(heard))
   }
 
   // Only such a move is held back, and only the first time.
@@ -104,6 +111,7 @@ pub fn Game.respond(edit self, line: Str) -> Text {
 pub fn Game.abandon(edit self) -> Text {
   require not @is_over()
   claim @bargain.ending == :buyer_left
+  claim Merchant.answer never called
 
   var out = Page()
   @play(edit out, :quit)

@@ -5,6 +5,10 @@ import cli
 import io
 import ./game { Game }
 import ./market { Market }
+import ./merchant { Merchant }
+
+// No offer reaches the merchant except by these two, whose claims say which ones may.
+claim never uses Merchant.answer except [Game.respond, Game.abandon]
 
 // Haggle with a flea-market merchant who learns what you value.
 data Options {

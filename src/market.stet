@@ -1,6 +1,6 @@
 // Sets up a bargain from a seed: what's on the stall, and what each side privately thinks of it.
 import random { Rng }
-import ./deal { Dollars, Feature, Stakes, Topic, Values }
+import ./deal { Dollars, Feature, Stakes, Terms, Topic, Values }
 
 // The player types a good's name, so each is one word that means nothing else in a command.
 pub data Good { name: Text, title: Text, tag: Dollars }
@@ -55,6 +55,10 @@ pub fn Stall.tag(self, feature: Feature) -> Dollars {
     :half => 12
     :later => 22
   }
+}
+
+pub fn Stall.tags(self, terms: Terms) -> Int {
+  Feature.all.sum(feature => if terms.includes(feature) { @tag(feature) } else { 0 })
 }
 
 // How much the buyer wants something, as a percentage of its tag.

@@ -232,8 +232,7 @@ fn Merchant.reaction_to(self, offer: Deal) -> Reaction {
 }
 
 fn Merchant.is_insulting(self, offer: Deal) -> Bool {
-  tags =
-    Feature.all.sum(feature => if offer.terms.includes(feature) { @stall.tag(feature) } else { 0 })
+  tags = @stall.tags(offer.terms)
   offer.price * 2 < tags or offer.price * 100 < @character.values.total(offer.terms) * 70
 }
 

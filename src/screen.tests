@@ -1,6 +1,6 @@
 // Plays whole games, and judges them as a player would: by what was typed and what was printed.
 import random { Rng }
-import ./deal { Deal, Delivery, Feature, Payment, Terms }
+import ./deal { Deal, Delivery, Feature, Payment, Terms, Values }
 import ./fixtures { gives_no_more }
 import ./game { Game }
 import ./market { Market, Stall }
@@ -13,7 +13,8 @@ type Line =
   | adds(u8, Feature)
   | drops(u8, Feature)
   | throws_in(Feature)
-  | meets(u8)  // Offers one of the prices that she has asked so far.
+  | prices_one(u8, Feature)  // Names a price for just that thing, and doesn't insist on it.
+  | meets(u8)                // Offers one of the prices that she has asked so far.
   | accepts
   | accepts_b
   | asks(Feature)
@@ -48,6 +49,7 @@ data Seen {
   asked: List<Deal>,
   can_haggle: Bool = true,
   was_warned: Bool = false,
+  held: Intent? = none,  // The last line was held back, to be said again.
 }
 
 fn Line.said(self, seen: Seen) -> (Text, Intent) {
@@ -66,6 +68,10 @@ fn Line.said(self, seen: Seen) -> (Text, Intent) {
       more = Deal { ..seen.a, terms: seen.a.terms.setting(feature, true) }
       is_more = not gives_no_more(more.terms, seen.a.terms)
       ("throw in the {stall.name(feature)}", if is_more { :offering(more) } else { :no_move })
+    }
+    :prices_one(price, feature) => {
+      more = Deal { terms: seen.a.terms.setting(feature, true), price }
+      ("add the {stall.name(feature)} for {price}", :offering(more))
     }
     :meets(which) => in_full(stall, seen.asked[Int(which) % seen.asked.size])
     :accepts => ("accept", :accepting(seen.a))
@@ -120,24 +126,35 @@ fn Seen.hear(edit self, quote: Deal) {
   @asked.push_unique(quote)
 }
 
+// The words that should hold a line back, unless it's being said again.
+fn Seen.doubt(self, intent: Intent, values: Values) -> Text? {
+  match intent {
+    :offering(_) if not @can_haggle => none
+    :offering(asked) | :accepting(asked) if asked.buyer_gain(values) < 0 => "worse for you"
+    :offering(offer) => {
+      tags = Feature.all.filter(f => offer.terms.includes(f)).sum(f => @stall.tag(f))
+      if offer.price < tags.ceil_div(2) { "under half the tags" } else { none }
+    }
+    :accepting(_) | :other_move | :no_move => none
+  }
+}
+
 fn type_line(edit game: Game, edit seen: Seen, line: Line) -> Text {
   (text, intent) = line.said(seen)
   before = game.bargain
   var screen = game.respond(text)
-
-  // This player insists on a deal that would lose them money.
-  is_loss = match intent {
-    :offering(offer) => seen.can_haggle and offer.buyer_gain(before.market.buyer.values) < 0
-    :accepting(quote) => quote.buyer_gain(before.market.buyer.values) < 0
-    :other_move | :no_move => false
-  }
-
-  expect screen.contains("Say it again") == is_loss
-  if is_loss {
+  if seen.held.take() != intent and seen.doubt(intent, before.market.buyer.values) is some(doubt) {
+    expect screen.contains(doubt) and screen.count("Say it again") == 1
     expect game.bargain == before
-    screen = game.respond(text)
+    if line is :prices_one(_, _) {
+      seen.held = intent
+      return screen
+    }
+
+    screen = game.respond(text)  // This player insists on any other line.
   }
 
+  expect not screen.contains("Say it again")
   struck = printed_deal(screen, "Result", seen.stall)
   expect screen.contains("shakes on it") == (struck is not none)
   match intent {
@@ -244,7 +261,7 @@ test "whatever is typed, what's printed keeps the rules" (seed: u64, lines: List
 fn patient_line(edit rng: Rng) -> Line {
   feature = Feature.all[rng.below(Feature.all.size)]
   percent = u8(rng.below(45))
-  match rng.below(30) {
+  match rng.below(32) {
     0 => :accepts
     1 => :accepts_b
     2 => :meets(percent)
@@ -255,6 +272,7 @@ fn patient_line(edit rng: Rng) -> Line {
     12..=15 => :nudges(percent)
     16..=20 => :adds(percent, feature)
     21..=22 => :drops(percent, feature)
+    23..=24 => :prices_one(percent, feature)
     else => :idles(Idle.all[rng.below(Idle.all.size)])
   }
 }
