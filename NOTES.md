@@ -1,8 +1,7 @@
 # Notes
 
 ## Open questions about the spec
-- **Is `add the teapot for 10` an offer of $10?** Taken as yes, since a price is for the whole deal,
-  so it insults her. The game could ask before it plays an offer that's far below the tags.
+None.
 
 ## Rules that must always hold
 1. The merchant never accepts a deal that's worse for her than walking away, and never offers one.
@@ -14,6 +13,7 @@
 7. The merchant never walks out without a warning first.
 8. Until the bargain ends, I can have any deal that she has quoted, at the price that she quoted.
 9. Neither A nor B is ever dearer than she has asked for the same terms, or for more than those.
+10. She never hears an offer under half the tags unless I made it on two lines running.
 
 ## Other rules that a player would notice
 - You're always the buyer, for one bargain in each run.
@@ -59,7 +59,9 @@
 - A line that says two things about one good, about delivery or about payment, as `half in cash`
   does, is refused at no cost.
 - A move that would lose you money has to be typed twice running. Any line in between starts the
-  count again, even one that isn't understood.
+  count again, even one that isn't understood. The repeat may be in other words.
+- So does an offer under half the tags, while you can haggle. Exactly half is played at once. If it
+  would lose you money too, you get only that warning, and one repeat is enough.
 - The end of the input counts as `quit`, and the values are still revealed.
 - Up to three missed deals are shown: the best, and then the two nearest to the final terms. Each is
   priced to share its extra gain evenly.

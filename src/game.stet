@@ -10,9 +10,15 @@ import ./page { Page }
 
 pub type Game {
   pub readonly bargain: Bargain,
-  doubted: Move? = none,  // A move that would lose the player money, which they've been warned of.
+  doubted: Move? = none,  // The last line's move, if it was held back with a warning.
 }
   claim every method { @bargain.market == old @bargain.market }
+
+// Why a move has to be typed twice.
+table Doubt | warning: Str {
+  loss      | "That's worse for you than walking away."
+  very_low  | "That's the whole price, and under half the tags."
+}
 
 pub fn Game.new(market: Market) -> Game {
   claim result.bargain.market == market and result.doubted is none and not result.is_over()
@@ -61,7 +67,10 @@ pub fn Game.respond(edit self, line: Str) -> Text {
   claim if @doubted is some(move) {
     old @doubted != move
       and move is :offer(asked) | :accept(asked)
-      and asked.price > was.market.buyer.values.total(asked.terms)
+      and (asked.price > was.market.buyer.values.total(asked.terms)
+        or (move is :offer(_)
+          and was.can_haggle()
+          and asked.price * 2 < was.market.stall.tags(asked.terms)))
   }
 
   // Any other is played once, just as it was read, so the claims of `Bargain.play` hold of lines.
@@ -94,10 +103,10 @@ pub fn Game.respond(edit self, line: Str) -> Text {
     }
     :check(offer) => out.line("  {narration.appraisal(@bargain, offer)}")
     :play(move) => {
-      if doubted != move and @losing_deal(move) is some(offer) {
+      if doubted != move and @doubt_about(move) is some((offer, doubt)) {
         @doubted = move
         out.line("  {narration.appraisal(@bargain, offer)}")
-        out.say("That's worse for you than walking away. Say it again if you mean it.")
+        out.say("{doubt.warning} Say it again if you mean it.")
       } else {
         @play(edit out, move)
       }
@@ -118,14 +127,16 @@ pub fn Game.abandon(edit self) -> Text {
   out.text
 }
 
-fn Game.losing_deal(self, move: Move) -> Deal? {
+fn Game.doubt_about(self, move: Move) -> (Deal, Doubt)? {
   proposed = match move {
     :offer(offer) if @bargain.can_haggle() => offer
     :accept(quote) => quote
     :offer(_) | :ask(_) | :walk | :quit => return none
   }
 
-  if proposed.buyer_gain(@bargain.market.buyer.values) < 0 { proposed } else { none }
+  if proposed.buyer_gain(@bargain.market.buyer.values) < 0 { return (proposed, :loss) }
+  is_very_low = move is :offer(_) and @bargain.market.stall.is_under_half_tags(proposed)
+  if is_very_low { (proposed, :very_low) } else { none }
 }
 
 fn Game.play(edit self, edit out: Page, move: Move) {

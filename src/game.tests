@@ -1,5 +1,13 @@
 import ./fixtures { bluffing, offer, sample }
 
+const loss_warning = "That's worse for you than walking away. Say it again if you mean it."
+const low_warning = "That's the whole price, and under half the tags. Say it again if you mean it."
+
+fn Game.insist(edit self, line: Str) -> Text {
+  expect @respond(line).contains("Say it again")
+  @respond(line)
+}
+
 test "a counteroffer shows what it's worth to the player" {
   var game = Game(sample)
 
@@ -22,7 +30,7 @@ test "Saturday is no dearer than she has just asked for tonight" {
   _ = game.respond("96")
   expect game.respond("126 owl tonight").contains("A: $183 for desk + owl, tonight, cash")
   _ = game.respond("ask payment")
-  expect game.respond("82 saturday").contains("A: $183 for desk + owl, saturday, cash")
+  expect game.insist("82 saturday").contains("A: $183 for desk + owl, saturday, cash")
 }
 
 test "looking, checking and mistakes cost nothing" {
@@ -52,9 +60,9 @@ test "an offer at a loss has to be made twice running" {
 
 test "the player is warned before she walks out" {
   var game = Game(sample)
-  expect not game.respond("1").contains("nearly gone")
-  expect game.respond("1").contains("nearly gone")
-  expect game.respond("1").contains("We're closed")
+  expect not game.insist("1").contains("nearly gone")
+  expect game.insist("1").contains("nearly gone")
+  expect game.insist("1").contains("We're closed")
 }
 
 test "a bluff sounds like a true attachment until the end" {
@@ -106,12 +114,10 @@ test "half in cash isn't taken for all in cash" {
 }
 
 test "asking her to drop $10 isn't an offer of $10" {
-  played = at_stall_one(["drop 10", "plus 5"])
+  played = at_stall_one(["drop 10", "drop 10", "plus 5", "plus 5"])
   expect played.ending is none
   expect played == at_stall_one([])
 }
-
-const low_warning = "That's the whole price, and under half the tags. Say it again if you mean it."
 
 test "a price that was meant for one thing is held back before it can insult her" {
   var game = Game(Market(1))
@@ -124,4 +130,33 @@ test "a price that was meant for one thing is held back before it can insult her
 
   for line in ["90", "105", "accept"] { _ = game.respond(line) }
   expect game.bargain.ending == :struck(offer(116, [:fourth_extra, :tonight]))
+}
+
+test "an offer under half the tags has to be made twice running, in any words" {
+  var game = Game(Market(1))
+  held = game.respond("39")
+  expect held.lines() == ["  $39 for trunk, carry, cash (you +$38)", low_warning]
+  _ = game.respond(each("check 39", "look", "", "haddock", "38", "39 teapot", "accept"))
+  expect game.respond("39") == held
+  expect game.bargain == Bargain(Market(1))
+  expect game.respond(each("39", "offer $39 cash")).contains("She's offended")
+  expect game.respond("39") == held
+}
+
+test "half the tags is played at once, even if it insults her by her own value" {
+  var game = Game(Market(1))
+  expect game.respond("check 39") == "  $39 for trunk, carry, cash (you +$38)\n"
+  _ = game.insist("39")
+  expect game.respond("40").contains("A: $79 for trunk, carry, cash")
+
+  game = Game(Market(1))
+  expect game.respond("68 with mirror later").contains(low_warning)  // The tags come to $137.
+  expect game.respond("69 with mirror later").contains("She's offended")
+}
+
+test "a very low offer that also loses money gets only that warning, and needs one repeat" {
+  values = deal.Values { by_feature: [20; 9] }
+  var game = Game(Market { ..sample, buyer: market.Buyer { ..sample.buyer, values } })
+  expect game.respond("30").lines() == ["  $30 for desk, carry, cash (you -$10)", loss_warning]
+  expect game.respond("30").contains("She's offended")
 }

@@ -1,6 +1,6 @@
 // Sets up a bargain from a seed: what's on the stall, and what each side privately thinks of it.
 import random { Rng }
-import ./deal { Dollars, Feature, Stakes, Terms, Topic, Values }
+import ./deal { Deal, Dollars, Feature, Stakes, Terms, Topic, Values }
 
 // The player types a good's name, so each is one word that means nothing else in a command.
 pub data Good { name: Text, title: Text, tag: Dollars }
@@ -60,6 +60,8 @@ pub fn Stall.tag(self, feature: Feature) -> Dollars {
 pub fn Stall.tags(self, terms: Terms) -> Int {
   Feature.all.sum(feature => if terms.includes(feature) { @tag(feature) } else { 0 })
 }
+
+pub fn Stall.is_under_half_tags(self, offer: Deal) -> Bool { offer.price * 2 < @tags(offer.terms) }
 
 // How much the buyer wants something, as a percentage of its tag.
 pub table Interest | for_piece: Int | for_others: Int {

@@ -232,8 +232,7 @@ fn Merchant.reaction_to(self, offer: Deal) -> Reaction {
 }
 
 fn Merchant.is_insulting(self, offer: Deal) -> Bool {
-  tags = @stall.tags(offer.terms)
-  offer.price * 2 < tags or offer.price * 100 < @character.values.total(offer.terms) * 70
+  @stall.is_under_half_tags(offer) or offer.price * 100 < @character.values.total(offer.terms) * 70
 }
 
 // On the terms that she has quoted, she expects the buyer to close an eighth of the gap.
