@@ -1,7 +1,9 @@
 # Notes
 
 ## Open questions about the spec
-None.
+- **Should a late offer be held back if it meets her price but is under half the tags?** Taken as no,
+  since it ends as `accept` does, and she never hears it as an offer. While you can haggle, the same
+  offer has to be typed twice.
 
 ## Rules that must always hold
 1. The merchant never accepts a deal that's worse for her than walking away, and never offers one.

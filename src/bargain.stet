@@ -60,19 +60,23 @@ pub fn Bargain.play(edit self, move: Move) -> Event {
   // The buyer is only held to a deal that they offered or accepted.
   claim if @ending is some(:struck(struck)) { move == :offer(struck) or move == :accept(struck) }
 
-  // While the buyer may haggle, an offer that meets her price for those terms, or for more than
-  // those, ends the bargain in that deal.
-  spec may_haggle = old @turns_left > 0 and not old @is_last_word
-  claim if may_haggle and move is :offer(offer) {
+  // However late it comes, an offer that meets her price for those terms, or for more than those,
+  // ends the bargain in that deal.
+  claim if move is :offer(offer) {
     every quote: Deal {
       if (old @seller).has_quoted(quote) and meets(offer, quote) { @ending == :struck(offer) }
     }
   }
 
-  // An offer or a question takes one turn. Once it's too late for them, they change nothing.
+  // An offer or a question takes one turn. Once it's too late for them, they change nothing, except
+  // that an offer which meets her price ends the bargain.
+  spec may_haggle = old @turns_left > 0 and not old @is_last_word
   claim if move is :offer(_) | :ask(_) {
     if may_haggle {
       @turns_left == old @turns_left - 1
+    } else if move is :offer(offer) and @ending == :struck(offer) {
+      identical(self, Bargain { ..old self, ending: @ending })
+        and any quote: Deal { (old @seller).has_quoted(quote) and meets(offer, quote) }
     } else {
       result == :too_late and identical(self, old self)
     }
@@ -106,7 +110,10 @@ pub fn Bargain.play(edit self, move: Move) -> Event {
 }
 
 fn Bargain.make_offer(edit self, offer: Deal) -> Event {
-  if not @can_haggle() { return :too_late }
+  if not @can_haggle() {
+    return if @seller.is_bound_to(offer) { @end(:struck(offer)) } else { :too_late }
+  }
+
   @turns_left -= 1
   match @seller.answer(offer) {
     :accepts => @end(:struck(offer))

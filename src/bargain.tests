@@ -18,22 +18,25 @@ test "a bargain ends by either side's yes, or by either side's leaving" {
   expect bargain.play(:offer(offer(1))) == :ended(:merchant_left)
 }
 
-test "a buyer with no patience left can still accept, but can't offer" {
+test "a buyer with no patience left can still accept, but can't haggle" {
   var bargain = Bargain(Market { ..sample, buyer: Buyer { ..sample.buyer, patience: 1 } })
   expect bargain.play(:offer(offer(50))) == :countered(:reasonable)
-  expect bargain.play(:offer(offer(500))) == :too_late
+  expect bargain.play(:offer(offer(500, [:third_extra]))) == :too_late
+  expect bargain.play(:offer(offer(bargain.seller.quote.price - 1))) == :too_late
   expect bargain.play(:ask(:teapot)) == :too_late
   quote = bargain.seller.quote
   expect bargain.play(:accept(quote)) == :ended(:struck(quote))
 }
 
-test "an offer of her own price is a deal on the buyer's last turn, and too late after it" {
+test "an offer of her own price is a deal on the buyer's last turn, and after it" {
   patience = each(1, 2)
   var bargain = Bargain(Market { ..sample, buyer: Buyer { ..sample.buyer, patience } })
   _ = bargain.play(:offer(offer(85, [:tonight, :later])))
   features: [Feature; 2] = each([:tonight, :later], [:saturday, :later], [:tonight, :half])
-  met = offer(bargain.seller.quote.price, features)
-  expect bargain.play(:offer(met)) == if patience == 2 { :ended(:struck(met)) } else { :too_late }
+  met = offer(each(bargain.seller.quote.price, 500), features)
+  before = bargain
+  expect bargain.play(:offer(met)) == :ended(:struck(met))
+  if patience == 1 { expect bargain == Bargain { ..before, ending: :struck(met) } }
 }
 
 fn haggled(setup: Market, prices: [deal.Price]) -> Bargain {

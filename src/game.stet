@@ -4,7 +4,7 @@ import ./command
 import ./deal { Deal }
 import ./debrief
 import ./market { Market }
-import ./merchant { Merchant }
+import ./merchant { Merchant, meets }
 import ./narration
 import ./page { Page }
 
@@ -73,7 +73,10 @@ pub fn Game.respond(edit self, line: Str) -> Text {
           and asked.price * 2 < was.market.stall.tags(asked.terms)))
   }
 
-  // Any other is played once, just as it was read, so the claims of `Bargain.play` hold of lines.
+  // A late offer that she would turn away gets no warning.
+  claim if @doubted is some(:offer(offer)) { was.can_haggle() or was.seller.is_bound_to(offer) }
+
+  // Any other move is played once, as it was read, so the claims of `Bargain.play` hold of lines.
   claim before Bargain.play(bargain, move) { identical(bargain, was) and said == :play(move) }
   claim Bargain.play.calls.size == if said is :play(_) and @doubted is none { 1 } else { 0 }
   claim every Bargain.play(bargain, _) returned _ { identical(bargain, @bargain) }
@@ -83,6 +86,13 @@ pub fn Game.respond(edit self, line: Str) -> Text {
       and (quote.price <= was.market.buyer.values.total(quote.terms)
         or old @doubted == :accept(quote)) {
     @bargain.ending == :struck(quote)
+  }
+
+  // Or of having any deal that she has quoted, by offering it.
+  claim if said is :play(:offer(offer)) and @doubted is none {
+    every quote: Deal {
+      if was.seller.has_quoted(quote) and meets(offer, quote) { @bargain.ending == :struck(offer) }
+    }
   }
 
   var out = Page()
@@ -129,14 +139,16 @@ pub fn Game.abandon(edit self) -> Text {
 
 fn Game.doubt_about(self, move: Move) -> (Deal, Doubt)? {
   proposed = match move {
-    :offer(offer) if @bargain.can_haggle() => offer
+    :offer(offer) if @bargain.can_haggle() or @bargain.seller.is_bound_to(offer) => offer
     :accept(quote) => quote
     :offer(_) | :ask(_) | :walk | :quit => return none
   }
 
   if proposed.buyer_gain(@bargain.market.buyer.values) < 0 { return (proposed, :loss) }
-  is_very_low = move is :offer(_) and @bargain.market.stall.is_under_half_tags(proposed)
-  if is_very_low { (proposed, :very_low) } else { none }
+
+  // Taking one of her prices can't insult her, however low it is.
+  if move is :accept(_) or not @bargain.can_haggle() { return none }
+  if @bargain.market.stall.is_under_half_tags(proposed) { (proposed, :very_low) } else { none }
 }
 
 fn Game.play(edit self, edit out: Page, move: Move) {

@@ -160,3 +160,72 @@ test "a very low offer that also loses money gets only that warning, and needs o
   expect game.respond("30").lines() == ["  $30 for desk, carry, cash (you -$10)", loss_warning]
   expect game.respond("30").contains("She's offended")
 }
+
+fn after(seed: u64, lines: [Str]) -> Game {
+  var game = Game(Market(seed))
+  for line in lines { _ = game.respond(line) }
+  game
+}
+
+test "after a call-back, offering her price is like accepting, and less is turned away" {
+  var game = after(1, ["75 with portrait tonight", "90", "walk"])
+  var accepting = copy game
+  for line in ["10", "106", "107 with teapot"] {
+    expect game.respond(line).lines() == [
+      "  A: $107 for trunk + portrait, tonight, cash (you +$47)",
+      "That's her last word. Accept, or walk.",
+    ]
+  }
+
+  expect game.respond("107") == accepting.respond("accept")
+  expect game.bargain.ending == :struck(offer(107, [:fourth_extra, :tonight]))
+  expect game.bargain == accepting.bargain
+}
+
+// She has quoted $80 for the trunk, $125 with the portrait tonight, and $160 with the teapot too.
+fn out_of_patience() -> Game {
+  var game = after(1, ["75 with portrait tonight", "90"])
+  for subject in ["teapot", "clock", "mirror", "delivery", "payment"] {
+    _ = game.respond("ask {subject}")
+  }
+
+  game
+}
+
+test "her earlier prices stand when the player's patience is gone" {
+  var game = out_of_patience()
+  expect game.respond("300 with mirror").lines() == [
+    "  A: $125 for trunk + portrait, tonight, cash (you +$29)",
+    "Your patience is gone. Accept, or walk.",
+  ]
+  expect game.respond("80 without portrait carry").lines()
+    == ["  $80 for trunk, carry, cash (you -$3)", loss_warning]
+  expect game.respond("160 with teapot").contains("you 0 of 7, Madame Zelenka 3 of 5")
+  expect game.bargain.ending == :struck(offer(160, [:teapot, :fourth_extra, :tonight]))
+}
+
+test "a late deal that loses money is struck on the repeat" {
+  var game = out_of_patience()
+  _ = game.insist("80 without portrait carry")
+  expect game.bargain.ending == :struck(offer(80))
+}
+
+// She has thrown in a teapot whose tag is so high that B is under half the tags.
+fn with_very_low_b(patience: market.Patience) -> Game {
+  var setup = bluffing
+  setup.stall.goods[1].tag = 200
+  setup.buyer.patience = patience
+  var game = Game(setup)
+  for line in ["50", "56", "60", "64"] { _ = game.respond(line) }
+  game
+}
+
+test "her own price under half the tags is only held back as an offer, while haggling" {
+  var haggling = with_very_low_b(5), late = with_very_low_b(4), accepting = with_very_low_b(5)
+  b = haggling.bargain.seller.suggestion?.deal else panic("she's restless")
+  expect haggling.respond("b {b.price}").contains(low_warning)
+  _ = haggling.respond("b {b.price}")
+  _ = late.respond("b {b.price}")
+  _ = accepting.respond("accept b")
+  expect [haggling, late, accepting].all(game => game.bargain.ending == :struck(b))
+}

@@ -86,6 +86,13 @@ pub fn Merchant.is_restless(self) -> Bool { @patience <= @character.warns_at }
 
 pub fn Merchant.has_quoted(self, quote: Deal) -> Bool { @quoted.has(quote) }
 
+pub fn Merchant.is_bound_to(self, offer: Deal) -> Bool {
+  claim result == any quote in @quoted { meets(offer, quote) }
+  claim if result { offer.merchant_gain(@character.values) >= 0 }
+
+  @ceiling(offer.terms, is_bluffing: true) is some(least) and offer.price >= least
+}
+
 pub fn Merchant.answer(edit self, offer: Deal) -> Answer {
   claim if result == :accepts { offer.merchant_gain(@character.values) >= 0 }
   claim if result == :walks_out { (old self).is_restless() }

@@ -126,10 +126,16 @@ fn Seen.hear(edit self, quote: Deal) {
   @asked.push_unique(quote)
 }
 
+fn Seen.is_met_by(self, offer: Deal) -> Bool {
+  @asked.any(quote => gives_no_more(offer.terms, quote.terms) and offer.price >= quote.price)
+}
+
+fn Seen.is_too_late_for(self, offer: Deal) -> Bool { not @can_haggle and not @is_met_by(offer) }
+
 // The words that should hold a line back, unless it's being said again.
 fn Seen.doubt(self, intent: Intent, values: Values) -> Text? {
   match intent {
-    :offering(_) if not @can_haggle => none
+    :offering(offer) if @is_too_late_for(offer) => none
     :offering(asked) | :accepting(asked) if asked.buyer_gain(values) < 0 => "worse for you"
     :offering(offer) => {
       tags = Feature.all.filter(f => offer.terms.includes(f)).sum(f => @stall.tag(f))
@@ -159,11 +165,8 @@ fn type_line(edit game: Game, edit seen: Seen, line: Line) -> Text {
   expect screen.contains("shakes on it") == (struck is not none)
   match intent {
     :accepting(quote) => { expect struck == quote }
-    :offering(offer) if seen.can_haggle => {
-      is_met = seen.asked.any(
-        quote => gives_no_more(offer.terms, quote.terms) and offer.price >= quote.price
-      )
-      if is_met or struck is not none { expect struck == offer }
+    :offering(offer) if not seen.is_too_late_for(offer) => {
+      if seen.is_met_by(offer) or struck is not none { expect struck == offer }
       if printed_deal(screen, "A:", seen.stall) is some(counter) {
         expect counter.terms == offer.terms and counter.price > offer.price
       }
