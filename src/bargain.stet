@@ -89,6 +89,15 @@ pub fn Bargain.play(edit self, move: Move) -> Event {
   claim if move is :accept(quote) { @ending == :struck(quote) }
   claim if move == :quit { @ending == :buyer_left }
 
+  // A call-back leaves B as it was, unless the new A gives all that B does for no more money.
+  claim if result == :called_back {
+    if (old @seller).suggestion is some(b) and not meets(b.deal, @seller.quote) {
+      @seller.suggestion == b
+    } else {
+      @seller.suggestion is none
+    }
+  }
+
   // She never calls back a buyer who has insulted her.
   claim if result == :countered(:insulting) { not @seller.may_chase }
   claim if result == :called_back { (old @seller).may_chase }

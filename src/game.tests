@@ -229,3 +229,39 @@ test "her own price under half the tags is only held back as an offer, while hag
   _ = accepting.respond("accept b")
   expect [haggling, late, accepting].all(game => game.bargain.ending == :struck(b))
 }
+
+test "B outlasts a call-back, and isn't pitched again" {
+  var game = after(1, ["48", "58"])
+  last_word = [
+    "  A: $67 for trunk, carry, cash (you +$10)",
+    "  B: $96 for trunk, tonight, cash (you +$20)",
+    "That's her last word. Accept, or walk.",
+  ]
+  expect game.respond("walk").lines()[1..] == last_word
+  expect game.respond("look").lines().last_items(3) == last_word
+  expect game.respond("check b 95") == "  $95 for trunk, tonight, cash (you +$21)\n"
+  expect game.respond("b 95").lines() == last_word
+  _ = game.respond(each("accept b", "b 96"))
+  expect game.bargain.ending == :struck(offer(96, [:tonight]))
+}
+
+test "B goes if the call-back gives all that it does for no more" {
+  var game = after(20, ["99 with banjo teapot"])
+  expect game.respond("109").contains("B: $172 for armchair + banjo, carry, cash")
+  expect game.respond("walk").lines()[1..] == [
+    "  A: $160 for armchair + teapot + banjo, carry, cash (you +$62)",
+    "That's her last word. Accept, or walk.",
+  ]
+  expect game.respond("accept b") == "She has no suggestion B on the table.\n"
+  _ = game.respond("accept")
+  expect game.bargain.ending == :struck(offer(160, [:teapot, :fourth_extra]))
+}
+
+test "a B that gives less than the call-back stays if it's a dollar cheaper" {
+  (price, b) = each(("113", 155), ("114", 153))
+  var game = after(20, ["99 with banjo teapot"])
+  expect game.respond(price).contains("B: ${b} for armchair + banjo")
+  last_word = game.respond("walk")
+  expect last_word.contains("A: $154 for armchair + teapot + banjo")
+  expect last_word.contains("B:") == (b < 154)
+}

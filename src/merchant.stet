@@ -152,8 +152,15 @@ pub fn Merchant.chase(edit self) -> Bool {
 
   @quote = @capped(@quote.terms, (last.price + @quote.price) / 2)
   @quoted.push(@quote)
-  @suggestion = none
   @may_chase = false
+
+  // Her suggestion stands, unless the new quote gives as much for no more.
+  if @suggestion?.deal is some(other)
+      and @quote.terms.covers(other.terms)
+      and @quote.price <= other.price {
+    @suggestion = none
+  }
+
   true
 }
 

@@ -112,7 +112,12 @@ fn Seen.read(edit self, screen: Str) {
   if screen.contains("We're closed") { expect @was_warned }
   @was_warned = @was_warned or screen.contains("patience is nearly gone")
   @a = printed_deal(screen, "A:", @stall) else return
-  @b = printed_deal(screen, "B:", @stall)
+  last_b = replace(edit @b, printed_deal(screen, "B:", @stall))
+  if screen.contains("split the difference") {
+    is_outdone = last_b is some(b) and gives_no_more(b.terms, @a.terms) and @a.price <= b.price
+    expect @b == if is_outdone { none } else { last_b }
+  }
+
   @can_haggle = screen.contains("You have patience for")
   @hear(@a)
   if @b is some(b) { @hear(b) }
@@ -297,6 +302,21 @@ test "long games keep the rules, and end in every way" {
   expect endings.count(((_, screen)) => screen.contains("We're closed")) >= 20
   expect endings.count(((_, screen)) => screen.contains("You walk off")) >= 20
   expect endings.count(((_, screen)) => screen.contains("Patience left: you 0")) >= 20
+}
+
+// Drawn lines seldom earn a call-back, so these games begin by haggling politely and walking.
+test "games keep the rules after a call-back" {
+  var deals = List<Line>()
+  for seed in 0..200 {
+    var rng = random.new(u64(2000 + seed))
+    opening: List<Line> = [:adds(30, Feature.all[seed % 9]), :nudges(30), :walks]
+    (last, screen) = play(u64(seed), opening + List.filled_by(30, _ => patient_line(edit rng)))
+    if screen.contains("shakes on it") and last is some(line) { deals.push(line) }
+  }
+
+  expect deals.count(line => line is :accepts_b) >= 10
+  expect deals.count(line => line is :meets(_)) >= 10
+  expect deals.count(line => line is :nudges_b(_)) >= 5
 }
 
 // Drawn lines hardly ever hit on the best terms.
