@@ -1,24 +1,28 @@
 # Notes
 
 ## Open questions about the spec
-- **Should a late offer be held back if it meets her price but is under half the tags?** Taken as no,
-  since it ends as `accept` does, and she never hears it as an offer. While you can haggle, the same
-  offer has to be typed twice.
+- **In a day, what's said when no better deal existed at any price?** Taken as "You missed nothing that
+  you could have paid for", just as when there were better deals beyond your purse and credit.
 
 ## Rules that must always hold
 1. The merchant never accepts a deal that's worse for her than walking away, and never offers one.
 2. Nobody's private values change during a bargain, so the ones revealed are the ones played.
-3. A deal shown as missed is at least as good for both sides, and strictly better for one.
-4. If I'm told that we missed nothing, there really was no better deal.
-5. The merchant can't see my values or my patience. She learns only from what I say.
+3. A deal shown as missed is at least as good for both sides, and strictly better for one. I could
+   have paid for it on arriving at that stall.
+4. If I'm told that we missed nothing, there really was no better deal that I could pay for.
+5. No merchant sees my values, patience, purse or credit, even through gossip. They learn only from
+   what I say and what I buy.
 6. I'm only held to a deal that I offered or accepted, and a line that isn't understood costs nothing.
 7. The merchant never walks out without a warning first.
-8. Until the bargain ends, I can have any deal that she has quoted, at the price that she quoted.
+8. Until the bargain ends, I can have any deal that she has quoted, at the price that she quoted,
+   if I can pay for it.
 9. Neither A nor B is ever dearer than she has asked for the same terms, or for more than those.
 10. She never hears an offer under half the tags unless I made it on two lines running.
+11. My purse and credit never go below $0, and fall by exactly the deals that I struck.
 
 ## Other rules that a player would notice
-- You're always the buyer, for one bargain in each run.
+- You're always the buyer, for one bargain in each run, or up to three with `--day`. Only a day has a
+  purse and credit.
 - Walking away is worth $0 to both sides, and she may accept a deal that's worth just that to her.
 - After a walkout, "missed" means better than walking away: neither side loses, and at least one gains.
 - Prices are whole dollars, from 0 to 1,000,000. The main piece is in every deal.
@@ -27,6 +31,8 @@
   (at least that price, for those terms or for less) ends the bargain in the deal that you typed. Like
   `accept`, it takes no patience from either side and teaches her nothing. Any other late offer is
   turned away, with no warning and at no cost.
+- A late offer that meets her price is struck at once even if it's under half the tags, unless it
+  would lose you money.
 - B outlasts a call-back, at its price, and she doesn't pitch it again. It goes only if the new A gives
   everything that B does, for no more money.
 - She has patience for 5 to 9 offers, and shows it when 2 or 3 are left. When it runs out she takes
@@ -67,3 +73,26 @@
 - The end of the input counts as `quit`, and the values are still revealed.
 - Up to three missed deals are shown: the best, and then the two nearest to the final terms. Each is
   priced to share its extra gain evenly.
+
+### In a day
+- Each later stall is the next by number whose merchant and main piece are both new that day. After
+  the largest number comes 0. It keeps its own merchant's values and both sides' patience.
+- The next stall opens as soon as a bargain ends, so it gets a row in the reckoning even if the input
+  ends there. Only `quit` and the end of the input cut the day short.
+- Goods, delivery and payment keep the worth to you that they had when first shown. A good that you've
+  bought is worth $0 at every later stall.
+- `cash` comes out of the $250 purse, and `later` out of the $150 credit. `half` takes half from each,
+  and any odd dollar from the purse. Neither makes up for the other, and either may reach $0.
+- Offering, accepting or checking a deal that you can't pay for is refused ahead of every other rule
+  about offers, late or not. It costs nothing, she doesn't hear it, and repeating it doesn't help. For
+  a move that has to be typed twice, it's a line in between.
+- A line that isn't understood names no deal, so it gets its usual answer whatever you can pay.
+- She may quote, suggest or call you back at a price that you can't pay.
+- Each merchant starts with what the one before ended up believing about the teapot, delivery and
+  payment, deal or no deal. That includes how they go together, so news of one can move her guess at
+  another. Her other guesses and her opening price start as they do alone.
+- She knows every good that you've bought that day, and always guesses $0 for it. So she puts none of
+  an offer's price down to it, and a question about it teaches her nothing. She still charges for it.
+- A missed deal is priced at the most that you could have paid on arriving, if that's below the even
+  share. It counts if it's still no worse for her. The sum left on the table and the verdict go by
+  those deals too.
