@@ -1,5 +1,6 @@
 // One bargain, from the first offer to a deal or a walkout.
 import ./deal { Deal, Feature }
+import ./funds { can_pay }
 import ./market { Buyer, Market, Patience }
 import ./merchant { Merchant, Reaction, meets }
 
@@ -13,7 +14,13 @@ pub fn Ending.deal(self) -> Deal? {
 }
 
 // What came of a move.
-pub type Event = countered(Reaction) | answered(Feature) | called_back | too_late | ended(Ending)
+pub type Event =
+  | countered(Reaction)
+  | answered(Feature)
+  | called_back
+  | too_late
+  | cannot_pay(Deal)
+  | ended(Ending)
 
 pub type Bargain {
   pub readonly market: Market,
@@ -41,6 +48,9 @@ pub type Bargain {
     struck.price >= @market.character.values.total(struck.terms)
   }
 
+  // Nor in a deal that the buyer can't pay for.
+  claim if @ending is some(:struck(struck)) { can_pay(@market.buyer.funds, struck) }
+
 pub fn Bargain.new(market: Market) -> Bargain {
   claim result.market == market and result.ending is none
   claim result.turns_left == market.buyer.patience and not result.is_last_word
@@ -52,6 +62,8 @@ pub fn Bargain.new(market: Market) -> Bargain {
 
 pub fn Bargain.can_haggle(self) -> Bool { @turns_left > 0 and not @is_last_word }
 
+pub fn Bargain.can_afford(self, deal: Deal) -> Bool { can_pay(@market.buyer.funds, deal) }
+
 pub fn Bargain.play(edit self, move: Move) -> Event {
   require @ending is none
   proved require if move is :accept(quote) { @seller.has_quoted(quote) }
@@ -60,9 +72,16 @@ pub fn Bargain.play(edit self, move: Move) -> Event {
   // The buyer is only held to a deal that they offered or accepted.
   claim if @ending is some(:struck(struck)) { move == :offer(struck) or move == :accept(struck) }
 
-  // However late it comes, an offer that meets her price for those terms, or for more than those,
-  // ends the bargain in that deal.
-  claim if move is :offer(offer) {
+  // A deal that the buyer can't pay for is refused whatever else is true, and changes nothing.
+  claim if move is :offer(asked) | :accept(asked) and not @can_afford(asked) {
+    result == :cannot_pay(asked) and identical(self, old self)
+  } else {
+    result is not :cannot_pay(_)
+  }
+
+  // However late it comes, any other offer that meets her price for those terms, or for more than
+  // those, ends the bargain in that deal.
+  claim if move is :offer(offer) and @can_afford(offer) {
     every quote: Deal {
       if (old @seller).has_quoted(quote) and meets(offer, quote) { @ending == :struck(offer) }
     }
@@ -71,7 +90,7 @@ pub fn Bargain.play(edit self, move: Move) -> Event {
   // An offer or a question takes one turn. Once it's too late for them, they change nothing, except
   // that an offer which meets her price ends the bargain.
   spec may_haggle = old @turns_left > 0 and not old @is_last_word
-  claim if move is :offer(_) | :ask(_) {
+  claim if move is :offer(_) | :ask(_) and result is not :cannot_pay(_) {
     if may_haggle {
       @turns_left == old @turns_left - 1
     } else if move is :offer(offer) and @ending == :struck(offer) {
@@ -86,7 +105,7 @@ pub fn Bargain.play(edit self, move: Move) -> Event {
   claim @is_last_word == (old @is_last_word or result == :called_back)
   claim if result == :called_back { move == :walk and not old @is_last_word }
   claim if move == :walk { result == :called_back or @ending == :buyer_left }
-  claim if move is :accept(quote) { @ending == :struck(quote) }
+  claim if move is :accept(quote) and @can_afford(quote) { @ending == :struck(quote) }
   claim if move == :quit { @ending == :buyer_left }
 
   // A call-back leaves B as it was, unless the new A gives all that B does for no more money.
@@ -110,6 +129,7 @@ pub fn Bargain.play(edit self, move: Move) -> Event {
   }
 
   match move {
+    :offer(asked) | :accept(asked) if not @can_afford(asked) => :cannot_pay(asked)
     :offer(offer) => @make_offer(offer)
     :accept(quote) => @end(:struck(quote))
     :ask(feature) => @ask(feature)
@@ -146,7 +166,7 @@ fn Bargain.walk(edit self) -> Event {
 
 fn Bargain.end(edit self, ending: Ending) -> Event {
   proved require if ending is :struck(struck) {
-    struck.price >= @market.character.values.total(struck.terms)
+    struck.price >= @market.character.values.total(struck.terms) and @can_afford(struck)
   }
 
   @ending = ending
@@ -154,11 +174,15 @@ fn Bargain.end(edit self, ending: Ending) -> Event {
 }
 
 // Nothing calls this. It proves that two buyers who make the same move are treated alike, whatever
-// their values and however many turns they have left.
+// their values, their funds and the turns that they have left, if both or neither can make it.
 pub fn keeps_secrets(edit one: Bargain, edit other: Bargain, move: Move) -> ProofOnly<Bool> {
   proved require one.ending is none and other.ending is none
   proved require identical(one.seller, other.seller) and one.can_haggle() == other.can_haggle()
   proved require if move is :accept(quote) { one.seller.has_quoted(quote) }
+  proved require if move is :offer(asked) | :accept(asked) {
+    one.can_afford(asked) == other.can_afford(asked)
+  }
+
   claim result
 
   is_same_event = one.play(move) == other.play(move)

@@ -1,5 +1,6 @@
 // A market with round numbers, for tests that work a bargain out by hand.
-import ./deal { Deal, Feature, Price, Terms, Values }
+import ./deal { Deal, Dollars, Feature, Price, Terms, Values }
+import ./funds { Funds }
 import ./market { Buyer, Character, Good, Market, Stall }
 
 // The buyer loves the teapot and delivery, which cost the merchant little. She loves the owl.
@@ -31,6 +32,10 @@ pub const sample = Market {
 pub const bluffing = Market {
   ..sample,
   character: Character { ..sample.character, feigned: :teapot },
+}
+
+pub fn with_funds(setup: Market, purse: Dollars, credit: Dollars) -> Market {
+  Market { ..setup, buyer: Buyer { ..setup.buyer, funds: Funds { purse, credit } } }
 }
 
 pub fn offer(price: Price, features: [Feature] = []) -> Deal {

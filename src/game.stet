@@ -76,6 +76,10 @@ pub fn Game.respond(edit self, line: Str) -> Text {
   // A late offer that she would turn away gets no warning.
   claim if @doubted is some(:offer(offer)) { was.can_haggle() or was.seller.is_bound_to(offer) }
 
+  // Nor does a deal that the player can't pay for, and she never hears of it.
+  claim if @doubted is some(:offer(asked) | :accept(asked)) { was.can_afford(asked) }
+  claim before Merchant.answer(_, heard) { was.can_afford(heard) }
+
   // Any other move is played once, as it was read, so the claims of `Bargain.play` hold of lines.
   claim before Bargain.play(bargain, move) { identical(bargain, was) and said == :play(move) }
   claim Bargain.play.calls.size == if said is :play(_) and @doubted is none { 1 } else { 0 }
@@ -83,13 +87,14 @@ pub fn Game.respond(edit self, line: Str) -> Text {
 
   // So nothing else stands in the way of accepting.
   claim if said is :play(:accept(quote))
+      and was.can_afford(quote)
       and (quote.price <= was.market.buyer.values.total(quote.terms)
         or old @doubted == :accept(quote)) {
     @bargain.ending == :struck(quote)
   }
 
   // Or of having any deal that she has quoted, by offering it.
-  claim if said is :play(:offer(offer)) and @doubted is none {
+  claim if said is :play(:offer(offer)) and was.can_afford(offer) and @doubted is none {
     every quote: Deal {
       if was.seller.has_quoted(quote) and meets(offer, quote) { @bargain.ending == :struck(offer) }
     }
@@ -111,6 +116,8 @@ pub fn Game.respond(edit self, line: Str) -> Text {
       out.line()
       narration.standing(edit out, @bargain)
     }
+    :check(offer) if not @bargain.can_afford(offer) =>
+      narration.cannot_pay(edit out, @bargain, offer)
     :check(offer) => out.line("  {narration.appraisal(@bargain, offer)}")
     :play(move) => {
       if doubted != move and @doubt_about(move) is some((offer, doubt)) {
@@ -144,6 +151,7 @@ fn Game.doubt_about(self, move: Move) -> (Deal, Doubt)? {
     :offer(_) | :ask(_) | :walk | :quit => return none
   }
 
+  if not @bargain.can_afford(proposed) { return none }
   if proposed.buyer_gain(@bargain.market.buyer.values) < 0 { return (proposed, :loss) }
 
   // Taking one of her prices can't insult her, however low it is.

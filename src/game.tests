@@ -1,4 +1,4 @@
-import ./fixtures { bluffing, offer, sample }
+import ./fixtures { bluffing, offer, sample, with_funds }
 
 const loss_warning = "That's worse for you than walking away. Say it again if you mean it."
 const low_warning = "That's the whole price, and under half the tags. Say it again if you mean it."
@@ -264,4 +264,50 @@ test "a B that gives less than the call-back stays if it's a dollar cheaper" {
   last_word = game.respond("walk")
   expect last_word.contains("A: $154 for armchair + teapot + banjo")
   expect last_word.contains("B:") == (b < 154)
+}
+
+test "the purse and credit are shown under A and B, with whichever can't be paid for" {
+  (line, purse, remark) = each(
+    ("80 with teapot, tonight", 165, ""),  // A is $155, and B is $165.
+    ("80 with teapot, tonight", 164, " You can't pay for B."),
+    ("80 with teapot, tonight", 154, " You can't pay for A or B."),
+    ("130 teapot lamp owl gnome tonight", 235, " You can't pay for A."),  // B leaves her the owl.
+  )
+  var game = Game(with_funds(sample, purse, 150))
+  screen = game.respond(line)
+  [.., b, money, _] = screen.lines() else panic("she counters")
+  expect b.starts_with("  B:") and money == "Purse ${purse}, credit $150.{remark}"
+}
+
+test "a deal that can't be paid for is refused at no cost, even at her price or on a repeat" {
+  setup = with_funds(sample, 28, 150)
+  (line, appraisal) = each(
+    ("accept", "  $100 for desk, carry, cash (you +$10)"),
+    ("100", "  $100 for desk, carry, cash (you +$10)"),
+    ("check 57 half", "  $57 for desk, carry, half (you +$57)"),
+    ("29", "  $29 for desk, carry, cash (you +$81)"),
+    ("151 later", "  $151 for desk, carry, later (you -$34)"),
+  )
+  var game = Game(setup)
+  for _ in 0..3 {
+    expect game.respond(line) == "{appraisal}\nYou can't pay for that. Purse $28, credit $150.\n"
+    expect game.bargain == Bargain(setup)
+  }
+}
+
+test "a deal that can't be paid for is a line in between" {
+  var game = Game(with_funds(sample, 250, 150))
+  expect game.respond("301 half").contains(loss_warning)
+  expect game.respond(each("302 half", "check 251")).contains("You can't pay for that.")
+  _ = game.insist("301 half")
+  expect game.bargain.ending == :struck(offer(301, [:half]))
+}
+
+test "a late offer that can't be paid for is refused as that, whether or not it meets her price" {
+  var game = Game(with_funds(Market(1), 250, 150))
+  for line in ["75 with portrait tonight", "90", "walk"] { _ = game.respond(line) }
+  before = game.bargain
+  expect game.respond(each("251", "251 with mirror")).lines()[1..]
+    == ["You can't pay for that. Purse $250, credit $150."]
+  expect game.bargain == before
 }

@@ -1,6 +1,7 @@
 // Sets up a bargain from a seed: what's on the stall, and what each side privately thinks of it.
 import random { Rng }
 import ./deal { Deal, Dollars, Feature, Stakes, Terms, Topic, Values }
+import ./funds { Funds }
 
 // The player types a good's name, so each is one word that means nothing else in a command.
 pub data Good { name: Text, title: Text, tag: Dollars }
@@ -84,7 +85,11 @@ pub table Care | percent: Int {
 // The number of turns that a side will put up with.
 pub type Patience = Int where 0 <= it <= 10
 
-pub data Buyer { values: Values, patience: Patience }
+pub data Buyer {
+  values: Values,
+  patience: Patience,
+  funds: Funds? = none,  // on arriving at the stall, if it's part of a day
+}
 
 // Giving less never costs her more. Otherwise a thin price for delivery tonight would leave her to
 // choose between asking more for Saturday and taking a loss on it.

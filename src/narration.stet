@@ -3,6 +3,7 @@ import printf
 import ./bargain { Bargain, Ending, Event }
 import ./command { Mistake }
 import ./deal { Deal, Feature, Terms }
+import ./funds { Funds }
 import ./market { Stall }
 import ./merchant { Hunch, Reaction, Suggestion }
 import ./page { Page, signed }
@@ -74,15 +75,37 @@ pub fn help(edit out: Page) {
   )
 }
 
-// The quotes that the player can accept, and the time that they have left.
+// The quotes that the player can accept, and the money and time that they have left.
 pub fn standing(edit out: Page, bargain: Bargain) {
   out.line("  A: {appraisal(bargain, bargain.seller.quote)}")
   if bargain.seller.suggestion is some(other) { out.line("  B: {appraisal(bargain, other.deal)}") }
+  if bargain.market.buyer.funds is some(funds) {
+    beyond = quotes_beyond_funds(bargain).join(" or ")
+    out.line(
+      funds_text(funds) + if beyond.is_empty() { "" } else { " You can't pay for {beyond}." }
+    )
+  }
+
   out.line(match bargain.turns_left {
     _ if bargain.is_last_word => "That's her last word. Accept, or walk."
     0 => "Your patience is gone. Accept, or walk."
     turns => "You have patience for {turns.with_noun("more turn", "more turns")}."
   })
+}
+
+fn quotes_beyond_funds(bargain: Bargain) -> List<Text> {
+  var labels = List<Text>()
+  if not bargain.can_afford(bargain.seller.quote) { labels.push("A") }
+  if bargain.seller.suggestion is some(b) and not bargain.can_afford(b.deal) { labels.push("B") }
+  labels
+}
+
+fn funds_text(funds: Funds) -> Text { "Purse ${funds.purse}, credit ${funds.credit}." }
+
+pub fn cannot_pay(edit out: Page, bargain: Bargain, asked: Deal) {
+  funds = bargain.market.buyer.funds else panic("only a day limits what can be paid")
+  out.line("  {appraisal(bargain, asked)}")
+  out.line("You can't pay for that. {funds_text(funds)}")
 }
 
 pub fn appraisal(bargain: Bargain, offer: Deal) -> Text {
@@ -118,6 +141,7 @@ pub fn event(edit out: Page, bargain: Bargain, what: Event) {
       standing(edit out, bargain)
     }
     :too_late => standing(edit out, bargain)
+    :cannot_pay(asked) => cannot_pay(edit out, bargain, asked)
     :ended(ending) => out.say(farewell(bargain, ending))
   }
 }
