@@ -8,11 +8,13 @@ import ./page { Page, signed }
 pub fn tell(edit out: Page, bargain: Bargain, ending: Ending) {
   proved require bargain.ending == ending
 
-  // The missed deals are picked by the values that were played, against the way it really ended.
+  // The missed deals are picked by the values and funds that were played, against the way it really
+  // ended.
   claim missed.worth_showing called
-  claim before missed.worth_showing(stakes, outcome, _) {
+  claim before missed.worth_showing(stakes, outcome, _, funds) {
     stakes.buyer == bargain.market.buyer.values
       and stakes.merchant == bargain.market.character.values
+      and funds == bargain.market.buyer.funds
       and if ending is :struck(struck) { outcome == struck } else { outcome is none }
   }
 
@@ -57,9 +59,14 @@ fn attachments(edit out: Page, bargain: Bargain) {
   }
 }
 
+fn missed_deals(bargain: Bargain, outcome: Deal?) -> List<Deal> {
+  near = (outcome else bargain.seller.quote).terms
+  missed.worth_showing(bargain.market.stakes(), outcome, near, bargain.market.buyer.funds)
+}
+
 fn outcomes(edit out: Page, bargain: Bargain, outcome: Deal?) {
   stakes = bargain.market.stakes()
-  better = missed.worth_showing(stakes, outcome, near: (outcome else bargain.seller.quote).terms)
+  better = missed_deals(bargain, outcome)
   var rows: List<List<Text>> = [["", "You", "Her"], row(bargain, "Result", outcome)]
   for other in better { rows.push(row(bargain, "Missed", other)) }
   out.columns(rows, [:left, :right, :right])
@@ -69,6 +76,8 @@ fn outcomes(edit out: Page, bargain: Bargain, outcome: Deal?) {
   if better.first() is some(best) {
     lost = stakes.gains(best).joint() - gains.joint()
     out.say("Between you, you left ${lost} on the table.")
+  } else if bargain.market.buyer.funds is not none {
+    out.say("You missed nothing that you could have paid for.")
   } else {
     out.say("You missed nothing: no other deal helps one of you without hurting the other.")
   }

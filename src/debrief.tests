@@ -1,7 +1,8 @@
-import ./fixtures { offer, sample }
+import ./fixtures { offer, sample, with_funds }
+import ./market { Market }
 
-fn told(last: Deal?) -> Text {
-  var played = Bargain(sample), out = Page()
+fn told(last: Deal?, setup: Market = sample) -> Text {
+  var played = Bargain(setup), out = Page()
   event = played.play(if last is some(said) { :offer(said) } else { :walk })
   :ended(ending) = event else panic("she should have accepted")
   tell(edit out, played, ending)
@@ -49,4 +50,22 @@ test "the best terms miss nothing, even at a bad price" {
   text = told(offer(300, [:teapot, :fourth_extra, :tonight]))
   expect text.contains("You missed nothing") and not text.contains("Missed")
   expect text.contains("You'd have done better to walk away")
+}
+
+test "the missed deals, the sum and the verdict go by what could have been paid for" {
+  expect told(offer(100), with_funds(sample, 104, 0)).lines().last_items(7) == [
+    "  Result  +$10  +$40  $100 for desk, carry, cash",
+    "  Missed  +$56  +$40  $104 for desk + teapot, carry, cash",
+    "  Missed  +$46  +$40  $104 for desk, tonight, cash",
+    "  Missed  +$28  +$42  $104 for desk, saturday, cash",
+    "",
+    "Between you, you left $46 on the table.",
+    "You took 10% of the $96 that there was to gain. She saw you coming.",
+  ]
+}
+
+test "nothing is missed if no better deal could have been paid for" {
+  text = each(told(offer(100), with_funds(sample, 101, 0)), told(none, with_funds(sample, 59, 0)))
+  expect text.contains("You missed nothing that you could have paid for.")
+  expect not text.contains("Missed")
 }

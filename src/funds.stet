@@ -1,6 +1,6 @@
 // What the buyer has to pay with during a day. Neither the purse nor the credit makes up for the
 // other.
-import ./deal { Deal, Dollars, Price }
+import ./deal { Deal, Dollars, Price, Terms, max_price }
 
 pub data Funds { purse: Dollars, credit: Dollars }
 
@@ -29,4 +29,15 @@ pub fn can_pay(funds: Funds?, deal: Deal) -> Bool {
   limit = funds else return true
   due = bill(deal)
   due.paid <= limit.purse and due.owed <= limit.credit
+}
+
+pub fn most_payable(funds: Funds?, terms: Terms) -> Price {
+  claim every price: Price { can_pay(funds, Deal { terms, price }) == (price <= result) }
+
+  limit = funds else return max_price
+  match terms.payment {
+    :cash => limit.purse
+    :half => min(2 * limit.purse, 2 * limit.credit + 1)
+    :later => limit.credit
+  }
 }

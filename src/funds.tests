@@ -16,6 +16,7 @@ test "either may be spent to the last dollar, and neither makes up for the other
     (99, 0, offer(1, [:half])),
     (0, 150, offer(0, [:half])),
   )
+  expect most_payable(Funds { purse, credit }, most.terms) == most.price
   expect can_pay(Funds { purse, credit }, most)
   expect not can_pay(Funds { purse, credit }, Deal { ..most, price: most.price + 1 })
 }

@@ -1,5 +1,6 @@
 // Finds the bargains that would have left both sides at least as well off, and one of them better.
 import ./deal { Deal, Delivery, Feature, Payment, Price, Stakes, Terms, max_price }
+import ./funds { Funds, can_pay, most_payable }
 
 const terms_count = 16 * 3 * 3
 
@@ -13,15 +14,20 @@ pub spec fn is_better(stakes: Stakes, other: Deal, outcome: Deal?) -> Bool {
 }
 
 // Returns the best deal that was missed, and then up to two others that are closest to `near`.
-pub fn worth_showing(stakes: Stakes, outcome: Deal?, near: Terms) -> List<Deal> {
-  claim every shown in result { is_better(stakes, shown, outcome) }
+pub fn worth_showing(
+  stakes: Stakes,
+  outcome: Deal?,
+  near: Terms,
+  funds: Funds? = none,
+) -> List<Deal> {
+  claim every shown in result { is_better(stakes, shown, outcome) and can_pay(funds, shown) }
   claim every other: Deal {
-    if is_better(stakes, other, outcome) {
+    if is_better(stakes, other, outcome) and can_pay(funds, other) {
       result.size > 0 and stakes.gains(result[0]).joint() >= stakes.gains(other).joint()
     }
   }
 
-  better = better_deals(stakes, outcome)
+  better = better_deals(stakes, outcome, funds)
   best = better.max_by(each => stakes.gains(each).joint()) else return []
   var others = better.filter(each => each != best)
   others.sort_by(each => (differences(each.terms, near), -stakes.gains(each).joint()))
@@ -32,29 +38,35 @@ pub fn worth_showing(stakes: Stakes, outcome: Deal?, near: Terms) -> List<Deal> 
 }
 
 // Returns one deal for each set of terms on which the outcome could be bettered.
-fn better_deals(stakes: Stakes, outcome: Deal?) -> List<Deal> {
-  claim every found in result { is_better(stakes, found, outcome) }
+fn better_deals(stakes: Stakes, outcome: Deal?, funds: Funds?) -> List<Deal> {
+  claim every found in result { is_better(stakes, found, outcome) and can_pay(funds, found) }
   claim every other: Deal {
-    if is_better(stakes, other, outcome) {
+    if is_better(stakes, other, outcome) and can_pay(funds, other) {
       any found in result { found.terms == other.terms }
     }
   }
 
-  all_terms().filter_map(terms => better_deal(stakes, outcome, terms))
+  all_terms().filter_map(terms => better_deal(stakes, outcome, funds, terms))
 }
 
-// Prices the terms so that the two sides share what they add, with an odd dollar to the buyer.
-fn better_deal(stakes: Stakes, outcome: Deal?, terms: Terms) -> Deal? {
+// Prices the terms so that the two sides share what they add, with an odd dollar to the buyer. If
+// the buyer couldn't have paid that, the price is the most that they could.
+fn better_deal(stakes: Stakes, outcome: Deal?, funds: Funds?, terms: Terms) -> Deal? {
   claim if result is some(found) { found.terms == terms and is_better(stakes, found, outcome) }
+  claim if result is some(found) { can_pay(funds, found) }
   claim every price: Price {
-    if is_better(stakes, Deal { terms, price }, outcome) { result is not none }
+    if is_better(stakes, Deal { terms, price }, outcome) and can_pay(funds, Deal { terms, price }) {
+      result is not none
+    }
   }
 
   was = stakes.gains(outcome)
   least = stakes.merchant.total(terms) + was.merchant
   most = stakes.buyer.total(terms) - was.buyer
   if most <= least or most < 0 or least > max_price { return none }
-  Deal { terms, price: (max(least, 0) + min(most, max_price)) / 2 }
+  shared = (max(least, 0) + min(most, max_price)) / 2
+  price = min(shared, most_payable(funds, terms))
+  if price < least { none } else { Deal { terms, price } }
 }
 
 fn differences(a: Terms, b: Terms) -> Int {

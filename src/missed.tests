@@ -34,3 +34,15 @@ test "a missed deal has a price that could have been offered" {
   shown = worth_showing(stakes, Deal { terms: Terms {}, price: max_price }, Terms {})
   expect shown.is_empty()
 }
+
+test "a missed deal costs no more than could have been paid, and counts while she loses nothing" {
+  (purse, price) = each((97, some(96)), (95, some(95)), (82, some(82)), (81, none))
+  outcome = Deal { terms: Terms {}, price: 80 }
+  expect better_deal(stakes, outcome, Funds { purse, credit: 150 }, with_teapot)?.price == price
+}
+
+test "credit can reach a deal that the purse can't" {
+  expect worth_showing(stakes, none, Terms {}, Funds { purse: 59, credit: 0 }).is_empty()
+  expect worth_showing(stakes, none, Terms {}, Funds { purse: 50, credit: 50 })
+    == [Deal { terms: Terms { payment: :half }, price: 100 }]
+}
