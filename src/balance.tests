@@ -1,6 +1,7 @@
 // Scripted buyers play many stalls, to check that the game rewards what it's meant to teach.
 import ./bargain { Bargain }
 import ./deal { Deal, Feature, Terms, Values }
+import ./fixtures { offer }
 import ./market { Market }
 
 const stalls = 100
@@ -111,4 +112,27 @@ test "a sensible buyer nearly always gets a deal, and she does well by it too" {
   played = games(:coy)
   expect played.count(game => game.ending?.deal() is not none) >= stalls * 9 / 10
   expect played.sum(game => gains(game).merchant) * 2 > takings(:coy)
+}
+
+// What the next merchants ask for delivery tonight, after a bid of this share of its tag.
+fn delivery_prices(percent: Int?) -> List<Int> {
+  List.filled_by(stalls, seed => {
+    var first = Bargain(Market(u64(seed)))
+    if percent is some(share) {
+      price =
+        first.market.stall.tag(:piece) * 65 / 100 + first.market.stall.tag(:tonight) * share / 100
+      _ = first.play(:offer(offer(price, [:tonight])))
+    }
+
+    var next = Bargain(Market(u64(seed + 1)), first.gossip())
+    half_the_tags = next.market.stall.tags(Terms { delivery: :tonight }).ceil_div(2)
+    expect next.play(:offer(offer(half_the_tags, [:tonight]))) is :countered(_)
+    next.seller.quote.price
+  })
+}
+
+test "bidding keenly for delivery makes it dearer at the next stall" {
+  keen = delivery_prices(160).sum()
+  expect keen >= delivery_prices(none).sum() + 2 * stalls
+  expect keen >= delivery_prices(0).sum() + stalls
 }

@@ -1,4 +1,5 @@
 // One bargain, from the first offer to a deal or a walkout.
+import ./belief { Belief }
 import ./deal { Deal, Feature }
 import ./funds { can_pay }
 import ./market { Buyer, Market, Patience }
@@ -51,18 +52,20 @@ pub type Bargain {
   // Nor in a deal that the buyer can't pay for.
   claim if @ending is some(:struck(struck)) { can_pay(@market.buyer.funds, struck) }
 
-pub fn Bargain.new(market: Market) -> Bargain {
+pub fn Bargain.new(market: Market, gossip: Belief = Belief()) -> Bargain {
   claim result.market == market and result.ending is none
   claim result.turns_left == market.buyer.patience and not result.is_last_word
   claim result.seller.is_restless() == (market.character.patience <= market.character.warns_at)
 
-  seller = Merchant(market.stall, market.character)
+  seller = Merchant(market.stall, market.character, gossip)
   Bargain { market, seller, turns_left: market.buyer.patience }
 }
 
 pub fn Bargain.can_haggle(self) -> Bool { @turns_left > 0 and not @is_last_word }
 
 pub fn Bargain.can_afford(self, deal: Deal) -> Bool { can_pay(@market.buyer.funds, deal) }
+
+pub fn Bargain.gossip(self) -> Belief { @seller.gossip(@ending?.deal()) }
 
 pub fn Bargain.play(edit self, move: Move) -> Event {
   require @ending is none
@@ -175,6 +178,7 @@ fn Bargain.end(edit self, ending: Ending) -> Event {
 
 // Nothing calls this. It proves that two buyers who make the same move are treated alike, whatever
 // their values, their funds and the turns that they have left, if both or neither can make it.
+// The next merchant is told the same about them too.
 pub fn keeps_secrets(edit one: Bargain, edit other: Bargain, move: Move) -> ProofOnly<Bool> {
   proved require one.ending is none and other.ending is none
   proved require identical(one.seller, other.seller) and one.can_haggle() == other.can_haggle()
@@ -186,14 +190,16 @@ pub fn keeps_secrets(edit one: Bargain, edit other: Bargain, move: Move) -> Proo
   claim result
 
   is_same_event = one.play(move) == other.play(move)
-  proof_only(is_same_event and identical(one.seller, other.seller))
+  (told, also_told) = (one.gossip(), other.gossip())
+  spec is_same_gossip = identical(told, also_told)
+  proof_only(is_same_event and identical(one.seller, other.seller) and is_same_gossip)
 }
 
 // Nothing calls this either. It proves that she starts out the same with any two buyers.
-pub fn opens_alike(market: Market, buyer: Buyer) -> ProofOnly<Bool> {
+pub fn opens_alike(market: Market, buyer: Buyer, gossip: Belief) -> ProofOnly<Bool> {
   claim result
 
-  one = Bargain(market)
-  other = Bargain(Market { ..market, buyer })
+  one = Bargain(market, gossip)
+  other = Bargain(Market { ..market, buyer }, gossip)
   proof_only(identical(one.seller, other.seller))
 }

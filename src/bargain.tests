@@ -82,3 +82,17 @@ test "the merchant acts the same whatever the buyer's secrets are" (
     expect one.seller == other.seller
   }
 }
+
+test "she passes on what she ended up believing, deal or no deal, and what she sold" {
+  var bargain = Bargain(sample)
+  _ = bargain.play(:offer(offer(120, [:fourth_extra, :tonight])))
+  is_struck = each(true, false)
+  _ = bargain.play(if is_struck { :offer(bargain.seller.quote) } else { :quit })
+  expect bargain.gossip().bought.join(" ") == if is_struck { "desk gnome" } else { "" }
+
+  var next = Bargain(Market(1), bargain.gossip())
+  expect next.seller.guess.value(:tonight) == bargain.seller.guess.value(:tonight)
+  expect next.seller.quote == Bargain(Market(1)).seller.quote
+  _ = next.play(:ask(:tonight))
+  expect next.seller.guess.value(:tonight) > bargain.seller.guess.value(:tonight)
+}

@@ -21,6 +21,7 @@ table Sign | low: F64 | fair: F64 | high: F64 {
   kept     | 1.0      | 1.15      | 1.3
   ignored  | 1.25     | 1.1       | 1.0
   dropped  | 5.0      | 2.0       | 1.0
+  owned    | 1.0      | 1.0       | 1.0
 }
 
 fn Sign.likelihood(self, interest: Interest) -> F64 {
@@ -31,27 +32,60 @@ fn Sign.likelihood(self, interest: Interest) -> F64 {
   }
 }
 
-// The probability of each of `profiles`.
-pub type Belief { chances: List<F64> }
+pub type Belief {
+  chances: List<F64>,                    // The probability of each of `profiles`.
+  pub readonly bought: List<Text> = [],  // The goods that the buyer got at earlier stalls.
+}
 
 pub fn Belief.new() -> Belief {
   Belief { chances: List.filled(profiles.size, 1.0 / F64(profiles.size)) }
 }
 
+// What the next merchant starts out believing. Profiles that agree on the teapot, delivery and
+// payment share their chances evenly, which forgets all that was learned about anything else.
+pub fn Belief.passed_on(self, sold: [Text]) -> Belief {
+  claim result.bought == @bought + sold
+
+  // If nothing was learned she has to play just as she does alone, and the sums would round.
+  if @chances == Belief().chances { return Belief { ..self, bought: @bought + sold } }
+
+  var totals = [0.0; gossip_groups]
+  for at, profile in profiles { totals[gossip_group(profile)] += @chances[at] }
+  group_size = F64(profiles.size / gossip_groups)
+  chances = profiles.map(profile => totals[gossip_group(profile)] / group_size)
+  Belief { chances, bought: @bought + sold }
+}
+
+const gossip_groups = 3 * 3 * 3
+
+fn gossip_group(profile: Profile) -> Int {
+  9 * Int(profile[Int(Topic.teapot)])
+    + 3 * Int(profile[Int(Topic.delivery)])
+    + Int(profile[Int(Topic.payment)])
+}
+
+pub fn Belief.is_owned(self, stall: Stall, feature: Feature) -> Bool {
+  @bought.has(stall.name(feature))
+}
+
 // Learns from an offer, and from how it differs from the buyer's previous one.
 pub fn Belief.hear_offer(edit self, stall: Stall, previous: Deal?, offer: Deal) {
   before = previous?.terms else Terms {}
-  signs = Topic.all.map(topic => sign(topic, before, offer.terms))
+  owned = Feature.all.filter(feature => @is_owned(stall, feature))
+  var signs = Topic.all.map(topic => sign(topic, before, offer.terms))
+  for good in owned { signs[Int(good.topic)] = :owned }
   @revise(profile => {
-    values = values_of(stall, profile)
+    var values = values_of(stall, profile)
+    for good in owned { values.by_feature[Int(good)] = 0 }
     var likelihood = price_likelihood(values, previous, offer)
     for at, each in signs { likelihood *= each.likelihood(profile[at]) }
     likelihood
   })
 }
 
-pub fn Belief.hear_question(edit self, topic: Topic) {
-  @revise(profile => Sign.asked.likelihood(profile[Int(topic)]))
+pub fn Belief.hear_question(edit self, stall: Stall, feature: Feature) {
+  if @is_owned(stall, feature) { return }
+  @revise(profile => Sign.asked.likelihood(profile[Int(feature.topic)]))
 }
 
 fn sign(topic: Topic, before: Terms, now: Terms) -> Sign {
@@ -98,10 +132,11 @@ fn values_of(stall: Stall, profile: Profile) -> Values {
   Values { by_feature }
 }
 
-// The buyer's values, averaged over what she believes.
+// The buyer's values, averaged over what she believes. A good that they own is worth $0.
 pub fn Belief.guess(self, stall: Stall) -> Values {
   var by_feature: [Dollars; 9] = [0; 9]
   for feature in Feature.all {
+    if @is_owned(stall, feature) { continue }
     var percent = 0.0
     for at, profile in profiles {
       percent += @chances[at] * F64(profile[Int(feature.topic)].percent(feature.topic))

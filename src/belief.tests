@@ -36,3 +36,33 @@ test "the wildest offers leave her with a sane guess" {
   offers = List.filled_by(10, turn => offer(turn % 2 * deal.max_price, [:teapot]))
   expect 9 <= guess_after(offers, :teapot) <= 48
 }
+
+test "with nothing heard, the gossip is just what she'd believe alone" {
+  expect Belief().passed_on([]) == Belief()
+}
+
+fn keen_on_everything() -> Belief {
+  var belief = Belief()
+  belief.hear_offer(sample.stall, none, offer(200, [:teapot, :second_extra, :tonight, :later]))
+  belief
+}
+
+test "gossip keeps her guesses at the teapot, delivery and payment, and forgets the rest" {
+  feature = each(Feature.all)
+  learned = keen_on_everything().guess(sample.stall).value(feature)
+  fresh = guess_after([], feature)
+  expect learned != fresh
+  expect keen_on_everything().passed_on([]).guess(sample.stall).value(feature)
+    == if feature.topic is :teapot | :delivery | :payment { learned } else { fresh }
+}
+
+test "a good that was bought is guessed at $0, and asking for it tells her nothing" {
+  good = each(Feature.teapot, Feature.third_extra)
+  var asking = keen_on_everything().passed_on(["teapot"]).passed_on(["owl"])
+  var silent = copy asking
+  asking.hear_question(sample.stall, good)
+  asking.hear_offer(sample.stall, none, offer(120, [good]))
+  silent.hear_offer(sample.stall, none, offer(120))
+  expect asking == silent
+  expect asking.guess(sample.stall).value(good) == 0
+}

@@ -47,6 +47,11 @@ pub fn Stall.feature_named(self, word: Str) -> Feature? {
   Feature.all.first_where(feature => @name(feature) == word)
 }
 
+pub fn Stall.goods_in(self, terms: Terms) -> List<Text> {
+  goods = Feature.all.filter(feature => terms.includes(feature) and @good(feature) is not none)
+  goods.map(good => copy @name(good))
+}
+
 // The going rate, around which both sides' values are drawn.
 pub fn Stall.tag(self, feature: Feature) -> Dollars {
   match feature {

@@ -1,5 +1,5 @@
-// How the merchant decides. She's given the stall, her own character and what the buyer says, and
-// never the buyer's values or patience.
+// How the merchant decides. She's given the stall, her own character, the gossip and what the buyer
+// says, and never the buyer's values, patience or funds.
 import ./belief { Belief }
 import ./deal { Deal, Feature, Price, Terms, Topic, Values }
 import ./market { Care, Character, Costs, Patience, Stall }
@@ -72,12 +72,15 @@ pub spec fn meets(offer: Deal, quote: Deal) -> Bool {
   quote.terms.covers(offer.terms) and offer.price >= quote.price
 }
 
-pub fn Merchant.new(stall: Stall, character: Character) -> Merchant {
+pub fn Merchant.new(
+  stall: Stall,
+  character: Character,
+  take belief: Belief = Belief(),
+) -> Merchant {
   claim result.character == character and result.patience == character.patience
 
   price = max(stall.tag(:piece), character.values.value(:piece))
   quote = Deal { terms: Terms {}, price }
-  belief = Belief()
   guess = belief.guess(stall)
   Merchant { character, patience: character.patience, quote, guess, stall, belief, quoted: [quote] }
 }
@@ -166,8 +169,14 @@ pub fn Merchant.chase(edit self) -> Bool {
 
 // A question doesn't try her patience, but it does tell her something.
 pub fn Merchant.hear_question(edit self, feature: Feature) {
-  @belief.hear_question(feature.topic)
+  @belief.hear_question(@stall, feature)
   @reconsider()
+}
+
+// What she tells the next merchant, once the bargain has ended in this deal or in none.
+pub fn Merchant.gossip(self, struck: Deal?) -> Belief {
+  sold = struck else return @belief.passed_on([])
+  @belief.passed_on(@stall.goods_in(sold.terms))
 }
 
 fn Merchant.reconsider(edit self) {

@@ -115,8 +115,7 @@ pub fn appraisal(bargain: Bargain, offer: Deal) -> Text {
 
 // Uses the words that the player would type.
 pub fn terms_text(stall: Stall, terms: Terms) -> Text {
-  goods = Feature.all.filter(feature => terms.includes(feature) and stall.good(feature) is not none)
-  "{goods.map(good => stall.name(good)).join(" + ")}, {terms.delivery.name}, {terms.payment.name}"
+  "{stall.goods_in(terms).join(" + ")}, {terms.delivery.name}, {terms.payment.name}"
 }
 
 pub fn event(edit out: Page, bargain: Bargain, what: Event) {
