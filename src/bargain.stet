@@ -52,7 +52,7 @@ pub type Bargain {
   // Nor in a deal that the buyer can't pay for.
   claim if @ending is some(:struck(struck)) { can_pay(@market.buyer.funds, struck) }
 
-pub fn Bargain.new(market: Market, gossip: Belief = Belief()) -> Bargain {
+pub fn Bargain.new(market: Market, take gossip: Belief = Belief()) -> Bargain {
   claim result.market == market and result.ending is none
   claim result.turns_left == market.buyer.patience and not result.is_last_word
   claim result.seller.is_restless() == (market.character.patience <= market.character.warns_at)
@@ -65,7 +65,9 @@ pub fn Bargain.can_haggle(self) -> Bool { @turns_left > 0 and not @is_last_word 
 
 pub fn Bargain.can_afford(self, deal: Deal) -> Bool { can_pay(@market.buyer.funds, deal) }
 
-pub fn Bargain.gossip(self) -> Belief { @seller.gossip(@ending?.deal()) }
+pub fn Bargain.deal(self) -> Deal? { @ending?.deal() }
+
+pub fn Bargain.gossip(self) -> Belief { @seller.gossip(@deal()) }
 
 pub fn Bargain.play(edit self, move: Move) -> Event {
   require @ending is none

@@ -46,14 +46,17 @@ pub fn Belief.new() -> Belief {
 pub fn Belief.passed_on(self, sold: [Text]) -> Belief {
   claim result.bought == @bought + sold
 
+  var next = copy self
+  next.bought.extend(sold)
+
   // If nothing was learned she has to play just as she does alone, and the sums would round.
-  if @chances == Belief().chances { return Belief { ..self, bought: @bought + sold } }
+  if @chances == Belief().chances { return next }
 
   var totals = [0.0; gossip_groups]
   for at, profile in profiles { totals[gossip_group(profile)] += @chances[at] }
   group_size = F64(profiles.size / gossip_groups)
-  chances = profiles.map(profile => totals[gossip_group(profile)] / group_size)
-  Belief { chances, bought: @bought + sold }
+  next.chances = profiles.map(profile => totals[gossip_group(profile)] / group_size)
+  next
 }
 
 const gossip_groups = 3 * 3 * 3

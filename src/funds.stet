@@ -41,3 +41,11 @@ pub fn most_payable(funds: Funds?, terms: Terms) -> Price {
     :later => limit.credit
   }
 }
+
+pub fn Funds.after(self, deal: Deal?) -> Funds {
+  proved require if deal is some(struck) { can_pay(self, struck) }
+  claim never panics  // So neither goes below $0.
+
+  due = bill(deal)
+  Funds { purse: @purse - due.paid, credit: @credit - due.owed }
+}

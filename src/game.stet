@@ -1,5 +1,6 @@
 // Turns each line that the player types into the lines that answer it.
 import ./bargain { Bargain, Move }
+import ./belief { Belief }
 import ./command
 import ./deal { Deal }
 import ./debrief
@@ -10,6 +11,7 @@ import ./page { Page }
 
 pub type Game {
   pub readonly bargain: Bargain,
+  pub readonly has_quit: Bool = false,
   doubted: Move? = none,  // The last line's move, if it was held back with a warning.
 }
   claim every method { @bargain.market == old @bargain.market }
@@ -20,17 +22,17 @@ table Doubt | warning: Str {
   very_low  | "That's the whole price, and under half the tags."
 }
 
-pub fn Game.new(market: Market) -> Game {
+pub fn Game.new(market: Market, take gossip: Belief = Belief()) -> Game {
   claim result.bargain.market == market and result.doubted is none and not result.is_over()
 
-  Game { bargain: Bargain(market) }
+  Game { bargain: Bargain(market, gossip) }
 }
 
 pub fn Game.is_over(self) -> Bool { @bargain.ending is not none }
 
-pub fn Game.opening(self) -> Text {
+pub fn Game.opening(self, is_first: Bool = true) -> Text {
   var out = Page()
-  narration.opening(edit out, @bargain)
+  narration.opening(edit out, @bargain, is_first)
   out.text
 }
 
@@ -136,7 +138,7 @@ pub fn Game.respond(edit self, line: Str) -> Text {
 // Ends the bargain when there's no more input.
 pub fn Game.abandon(edit self) -> Text {
   require not @is_over()
-  claim @bargain.ending == :buyer_left
+  claim @bargain.ending == :buyer_left and @has_quit
   claim Merchant.answer never called
 
   var out = Page()
@@ -167,6 +169,7 @@ fn Game.play(edit self, edit out: Page, move: Move) {
     any narration.event(_, told, what) returned _ { identical(told, played) and what == happened }
   }
 
+  @has_quit = move == :quit
   event = @bargain.play(move)
   narration.event(edit out, @bargain, event)
   if event is :ended(ending) { debrief.tell(edit out, @bargain, ending) }

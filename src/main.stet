@@ -1,8 +1,9 @@
-// teapot [--seed N]
+// teapot [--day] [--seed N]
 //
-// Plays one bargain, reading and printing whole lines.
+// Plays one bargain, or a day of three, reading and printing whole lines.
 import cli
 import io
+import ./day { Day }
 import ./game { Game }
 import ./market { Market }
 import ./merchant { Merchant }
@@ -12,6 +13,7 @@ claim never uses Merchant.answer except [Game.respond, Game.abandon]
 
 // Haggle with a flea-market merchant who learns what you value.
 data Options {
+  day: Bool,   // play three stalls in a row, on one purse
   seed: u64?,  // play this numbered stall, and not a random one
 }
 
@@ -19,7 +21,8 @@ Options is cli.Cli { seed as "--seed N" }
 
 fn main() -> u8 {
   options = cli.read<Options>("teapot") catch e { return cli.report(e) }
-  play(options.seed else u64(Random.below(1_000_000))) catch e {
+  seed = options.seed else u64(Random.below(1_000_000))
+  (if options.day { play_day(seed) } else { play(seed) }) catch e {
     return io.report(1, "teapot: {e}")
   }
 
@@ -33,6 +36,19 @@ fn play(seed: u64) {
     reply = match input.read_line() {
       some(line) => game.respond(line.utf8_lossy())
       none => game.abandon()
+    }
+
+    io.write_stdout("{reply}\n")
+  }
+}
+
+fn play_day(seed: u64) {
+  var day = Day(seed), input = io.stdin()
+  io.write_stdout("{day.opening()}\n")
+  while not day.is_over() {
+    reply = match input.read_line() {
+      some(line) => day.respond(line.utf8_lossy())
+      none => day.abandon()
     }
 
     io.write_stdout("{reply}\n")

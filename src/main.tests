@@ -24,3 +24,12 @@ test "a bad option exits with 2" with scenarios {
     expect run_command("--help").stdout.contains("usage")
   })
 }
+
+test "a day's number plays it again" with scenarios {
+  with_tool(() => {
+    first = run_command("--day", input: "ask delivery\nwalk\nwalk\nwalk\n")
+    seed = first.stdout.trim_prefix("THROW IN THE TEAPOT (day ").cut(',').0
+    expect first.exit_code == 0 and first.stdout.count("CARDS ON THE TABLE") == 3
+    expect run_command("--day --seed {seed}", input: "ask delivery\nwalk\nwalk\nwalk\n") == first
+  })
+}

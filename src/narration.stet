@@ -8,7 +8,19 @@ import ./market { Stall }
 import ./merchant { Hunch, Reaction, Suggestion }
 import ./page { Page, signed }
 
-pub fn opening(edit out: Page, bargain: Bargain) {
+pub fn day_heading(edit out: Page, day: u64, position: Int, stall_count: Int) {
+  out.line("THROW IN THE TEAPOT (day {day}, stall {position} of {stall_count})")
+  out.line()
+  if position == 1 {
+    out.say(
+      "One purse has to last three stalls. Cash comes out of it, and what you pay next month comes "
+        + "out of your credit. The merchants talk to each other."
+    )
+    out.line()
+  }
+}
+
+pub fn opening(edit out: Page, bargain: Bargain, is_first: Bool) {
   stall = bargain.market.stall
   out.say(
     "You've stopped at {stall.merchant_name}'s stall for the {stall.goods[0].title}, and "
@@ -18,7 +30,7 @@ pub fn opening(edit out: Page, bargain: Bargain) {
   out.line()
   stall_sheet(edit out, bargain)
   out.line()
-  help(edit out)
+  if is_first { help(edit out) } else { out.say("Word of you has got here first.") }
   out.line()
   out.say(
     if stall.is_quiet {
