@@ -6,6 +6,7 @@ import ./game { Game }
 import ./market { Market, Stall }
 import ./narration
 import ./page { Page }
+import ./reckoning
 
 const stall_count = 3
 const morning_funds = Funds { purse: 250, credit: 150 }
@@ -65,13 +66,13 @@ pub fn Day.abandon(edit self) -> Text {
   reply + @move_on()
 }
 
-// Settles the bargain that has just ended, and opens the next stall if there is one.
+// Settles the bargain that has just ended, and then opens the next stall or ends the day.
 fn Day.move_on(edit self) -> Text {
   proved require @game.is_over() and @game.bargain.market.buyer.funds == @funds
 
   @funds = @funds.after(@game.bargain.deal())
   @finished.push(@game.bargain)
-  if @game.has_quit or @finished.size == stall_count { return "" }
+  if @game.has_quit or @finished.size == stall_count { return "\n{reckoning.tell(@finished)}" }
 
   @stall_number = next_stall(@stall_number, @finished)
   @game = Game(market_at(@stall_number, @finished, @funds), @game.bargain.gossip())

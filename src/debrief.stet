@@ -64,6 +64,12 @@ fn missed_deals(bargain: Bargain, outcome: Deal?) -> List<Deal> {
   missed.worth_showing(bargain.market.stakes(), outcome, near, bargain.market.buyer.funds)
 }
 
+pub fn left_on_table(bargain: Bargain) -> Int {
+  stakes = bargain.market.stakes()
+  best = missed_deals(bargain, bargain.deal()).first() else return 0
+  stakes.gains(best).joint() - stakes.gains(bargain.deal()).joint()
+}
+
 fn outcomes(edit out: Page, bargain: Bargain, outcome: Deal?) {
   stakes = bargain.market.stakes()
   better = missed_deals(bargain, outcome)
@@ -73,9 +79,8 @@ fn outcomes(edit out: Page, bargain: Bargain, outcome: Deal?) {
   out.line()
 
   gains = stakes.gains(outcome)
-  if better.first() is some(best) {
-    lost = stakes.gains(best).joint() - gains.joint()
-    out.say("Between you, you left ${lost} on the table.")
+  if not better.is_empty() {
+    out.say("Between you, you left ${left_on_table(bargain)} on the table.")
   } else if bargain.market.buyer.funds is not none {
     out.say("You missed nothing that you could have paid for.")
   } else {
