@@ -1,5 +1,6 @@
 // Plays whole games, and judges them as a player would: by what was typed and what was printed.
 import random { Rng }
+import ./day { Day }
 import ./deal { Deal, Delivery, Feature, Payment, Terms, Values }
 import ./fixtures { gives_no_more }
 import ./game { Game }
@@ -49,7 +50,23 @@ data Seen {
   asked: List<Deal>,
   can_haggle: Bool = true,
   was_warned: Bool = false,
-  held: Intent? = none,  // The last line was held back, to be said again.
+  held: Intent? = none,       // The last line was held back, to be said again.
+  money: (Int, Int)? = none,  // The purse and the credit, by the player's own count.
+  typed: List<Text> = [],
+}
+
+// What a deal takes from the purse and from the credit.
+fn charge(deal: Deal) -> (Int, Int) {
+  match deal.terms.payment {
+    :cash => (deal.price, 0)
+    :half => (deal.price.ceil_div(2), deal.price / 2)
+    :later => (0, deal.price)
+  }
+}
+
+fn Seen.is_short_for(self, deal: Deal) -> Bool {
+  (purse, credit) = @money else return false
+  charge(deal).0 > purse or charge(deal).1 > credit
 }
 
 fn Line.said(self, seen: Seen) -> (Text, Intent) {
@@ -118,6 +135,17 @@ fn Seen.read(edit self, screen: Str) {
     expect @b == if is_outdone { none } else { last_b }
   }
 
+  if @money is some((purse, credit)) {
+    remark = match (@is_short_for(@a), @b is some(b) and @is_short_for(b)) {
+      (false, false) => ""
+      (true, false) => " You can't pay for A."
+      (false, true) => " You can't pay for B."
+      (true, true) => " You can't pay for A or B."
+    }
+
+    expect screen.contains(")\nPurse ${purse}, credit ${credit}.{remark}\n")
+  }
+
   @can_haggle = screen.contains("You have patience for")
   @hear(@a)
   if @b is some(b) { @hear(b) }
@@ -154,6 +182,15 @@ fn type_line(edit game: Game, edit seen: Seen, line: Line) -> Text {
   (text, intent) = line.said(seen)
   before = game.bargain
   var screen = game.respond(text)
+  seen.typed.push(text)
+  if intent is :offering(asked) | :accepting(asked) and seen.is_short_for(asked) {
+    (purse, credit) = seen.money else panic("it's a day")
+    expect screen.lines()[1..] == ["You can't pay for that. Purse ${purse}, credit ${credit}."]
+    expect game.bargain == before
+    seen.held = none
+    return screen
+  }
+
   if seen.held.take() != intent and seen.doubt(intent, before.market.buyer.values) is some(doubt) {
     expect screen.contains(doubt) and screen.count("Say it again") == 1
     expect game.bargain == before
@@ -163,6 +200,7 @@ fn type_line(edit game: Game, edit seen: Seen, line: Line) -> Text {
     }
 
     screen = game.respond(text)  // This player insists on any other line.
+    seen.typed.push(text)
   }
 
   expect not screen.contains("Say it again")
@@ -216,6 +254,28 @@ fn most_to_gain(setup: Market) -> Int {
     + max(max(half, later), 0)
 }
 
+// The same, by trying every deal that the player could pay for and that leaves neither worse off.
+fn most_within_reach(setup: Market, seen: Seen, you: Int, her: Int) -> Int {
+  var most = you + her
+  for number in 0..144 {
+    extras = [(number & 1) > 0, (number & 2) > 0, (number & 4) > 0, (number & 8) > 0]
+    terms = Terms {
+      extras,
+      delivery: Delivery.all[number / 48],
+      payment: Payment.all[number / 16 % 3],
+    }
+
+    (yours, hers) = (setup.buyer.values.total(terms), setup.character.values.total(terms))
+    var price = 0
+    while not seen.is_short_for(Deal { terms, price }) {
+      if yours - price >= you and price - hers >= her { most = max(most, yours - hers) }
+      price += 1
+    }
+  }
+
+  most
+}
+
 fn expect_true_values(screen: Str, setup: Market) {
   rows = screen.lines().map(line => line.words().list().join(" "))
   for feature in Feature.all {
@@ -224,7 +284,7 @@ fn expect_true_values(screen: Str, setup: Market) {
   }
 }
 
-fn expect_fair_debrief(screen: Str, setup: Market) {
+fn expect_fair_debrief(screen: Str, setup: Market, seen: Seen) {
   expect_true_values(screen, setup)
   rows = screen.lines().filter(line => line.starts_with("  Result") or line.starts_with("  Missed"))
   for row in rows { expect gains_in(row) == gains_from_values(row, screen) }
@@ -233,13 +293,21 @@ fn expect_fair_debrief(screen: Str, setup: Market) {
   for row in rows[1..] {
     (you_could, she_could) = gains_in(row)
     expect you_could >= you and she_could >= her and you_could + she_could > you + her
+    expect printed_deal(row, "Missed", setup.stall) is some(missed)
+      and not seen.is_short_for(missed)
   }
 
   expect screen.contains("You missed nothing") == (rows.size == 1)
 
   // The first missed deal is the best one. If none is shown, the result was.
   (your_best, her_best) = gains_in(rows.get(1) else rows[0])
-  expect your_best + her_best == most_to_gain(setup)
+  expect your_best + her_best
+    == if seen.money is none {
+      most_to_gain(setup)
+    } else {
+      most_within_reach(setup, seen, you, her)
+    }
+
   expect rows.size <= 4
 }
 
@@ -256,7 +324,7 @@ fn play(seed: u64, lines: [Line]) -> (Line?, Text) {
   }
 
   if not game.is_over() { screen = game.abandon() }
-  expect_fair_debrief(screen, setup)
+  expect_fair_debrief(screen, setup, seen)
   expect game.bargain.market == setup
   (last, screen)
 }
@@ -325,4 +393,89 @@ test "playing again for the best missed terms misses nothing" (seed: u64) {
   best = printed_deal(walkout, "Missed", Market(seed).stall) else panic("there's always a deal")
   (_, screen) = play(seed, [:offers(0, best.terms), :accepts])
   expect screen.contains("You missed nothing")
+}
+
+// Judges the day's open stall as a game of its own, and then types the same lines into the day.
+// Returns the screen that ended the bargain, and what the day added to it.
+fn visit(edit day: Day, money: (Int, Int), lines: [Line]) -> (Text, Text) {
+  var game = copy day.game, screen = day.opening()
+  setup = game.bargain.market
+  a = printed_deal(screen, "A:", setup.stall) else panic("no opening price")
+  var seen = Seen { stall: setup.stall, a, asked: [a], money }
+  seen.read(screen)
+  for line in lines + [Line.walks, Line.walks] {
+    if not game.is_over() { screen = type_line(edit game, edit seen, line) }
+  }
+
+  expect_fair_debrief(screen, setup, seen)
+  var reply = ""
+  for text in seen.typed { reply = day.respond(text) }
+  added = reply.strip_prefix(screen) else panic("the day played it differently")
+  (screen, added)
+}
+
+// Checks that a stall's things are worth what they were before, and notes the new ones.
+fn expect_same_buyer(edit worths: Map<Text, Int>, day: Day, bought: Set<Text>) {
+  setup = day.game.bargain.market
+  for feature in Feature.all {
+    (name, worth) = (setup.stall.name(feature), setup.buyer.values.value(feature))
+    expect worth == if bought.has(name) { 0 } else { worths.get_or_insert(name, worth) }
+    expect (day.game.bargain.seller.guess.value(feature) == 0) == bought.has(name)
+  }
+}
+
+fn dollars_in(row: Str) -> List<Int> {
+  row.words().filter_map(word => word.replace("$", "").to_int())
+}
+
+// Returns what's left of the purse and the credit.
+fn play_day(seed: u64, stalls: [List<Line>; 3]) -> (Int, Int) {
+  var day = Day(seed), purse = 250, credit = 150, worths = Map<Text, Int>(), bought = Set<Text>()
+  var rows = List<List<Int>>(), reckoning = ""
+  for lines in stalls {
+    expect_same_buyer(edit worths, day, bought)
+    stall = day.game.bargain.market.stall
+    (cards, added) = visit(edit day, (purse, credit), lines)
+    struck = printed_deal(cards, "Result", stall)
+    for good in Feature.all[..5] {
+      if struck?.terms.includes(good) == true { bought.add(stall.name(good)) }
+    }
+
+    (paid, owed) = struck.map(deal => charge(deal)) else (0, 0)
+    purse -= paid
+    credit -= owed
+    expect purse >= 0 and credit >= 0
+    (you, her) = gains_in(cards.cut_text("  Result").1 else panic("no result"))
+    left = cards.cut_text("you left").1.map(rest => dollars_in(rest)[0]) else 0
+    rows.push([you, her, left, paid, owed])
+    reckoning = added
+  }
+
+  rows.push(List.filled_by(5, column => rows.sum(row => row[column])))
+  expect day.is_over() and reckoning.lines()[4..].map(row => dollars_in(row)) == rows
+  (purse, credit)
+}
+
+test "whatever is typed in a day, what's printed keeps the rules" (
+  seed: u64,
+  stalls: [List<Line>; 3],
+) {
+  _ = play_day(seed, stalls)
+}
+
+fn shopping(edit rng: Rng) -> List<Line> {
+  wishes: [Feature; 3] = [:teapot, :half, :later]
+  opening: List<Line> = [:adds(40, wishes[rng.below(3)])]
+  opening + List.filled_by(6, _ => patient_line(edit rng)) + [Line.accepts_b, Line.accepts]
+}
+
+test "long days keep the rules, and often run short of money" {
+  var left = List<(Int, Int)>()
+  for seed in 0..150 {
+    var rng = random.new(u64(3000 + seed))
+    left.push(play_day(u64(seed), [shopping(edit rng), shopping(edit rng), shopping(edit rng)]))
+  }
+
+  expect left.count(((purse, _)) => purse < 60) >= 20
+  expect left.count(((_, credit)) => credit < 60) >= 20
 }

@@ -37,3 +37,11 @@ expect_text 'CARDS ON THE TABLE'
   echo
 } | "$PROGRAM" --seed 18446744073709551615 > out
 expect_text 'CARDS ON THE TABLE'
+
+# Nor does insisting on a deal that can't be paid for.
+{
+  printf 'accept\naccept\naccept\n'
+  yes accept | head -n 200000
+} | "$PROGRAM" --day --seed 2 > out
+expect_text "You can't pay for that. Purse \$35, credit \$150."
+expect_text "THE DAY'S RECKONING"
