@@ -144,6 +144,8 @@ pub fn Bargain.play(edit self, move: Move) -> Event {
 }
 
 fn Bargain.make_offer(edit self, offer: Deal) -> Event {
+  proved require @can_afford(offer)
+
   if not @can_haggle() {
     return if @seller.is_bound_to(offer) { @end(:struck(offer)) } else { :too_late }
   }

@@ -137,6 +137,10 @@ fn values_of(stall: Stall, profile: Profile) -> Values {
 
 // The buyer's values, averaged over what she believes. A good that they own is worth $0.
 pub fn Belief.guess(self, stall: Stall) -> Values {
+  claim every feature: Feature {
+    if @is_owned(stall, feature) { result.value(feature) == 0 }
+  }
+
   var by_feature: [Dollars; 9] = [0; 9]
   for feature in Feature.all {
     if @is_owned(stall, feature) { continue }

@@ -70,6 +70,14 @@ pub fn Day.abandon(edit self) -> Text {
 fn Day.move_on(edit self) -> Text {
   proved require @game.is_over() and @game.bargain.market.buyer.funds == @funds
 
+  // The next merchant is her stall's own, and all that she knows of the buyer is the gossip.
+  claim if not @is_over() {
+    identical(
+      @game.bargain.seller,
+      Bargain(Market(@stall_number), (old @game).bargain.gossip()).seller,
+    )
+  }
+
   @funds = @funds.after(@game.bargain.deal())
   @finished.push(@game.bargain)
   if @game.has_quit or @finished.size == stall_count { return "\n{reckoning.tell(@finished)}" }
@@ -80,6 +88,11 @@ fn Day.move_on(edit self) -> Text {
 }
 
 fn next_stall(last: u64, earlier: [Bargain]) -> u64 {
+  claim every each in earlier {
+    Market(result).stall.merchant_name != each.market.stall.merchant_name
+      and Market(result).stall.goods[0].name != each.market.stall.goods[0].name
+  }
+
   var number = last +% 1
   while not is_new(Market(number).stall, earlier) { number = number +% 1 }
   number
