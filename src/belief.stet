@@ -74,12 +74,14 @@ pub fn Belief.is_owned(self, stall: Stall, feature: Feature) -> Bool {
 // Learns from an offer, and from how it differs from the buyer's previous one.
 pub fn Belief.hear_offer(edit self, stall: Stall, previous: Deal?, offer: Deal) {
   before = previous?.terms else Terms {}
-  owned = Feature.all.filter(feature => @is_owned(stall, feature))
   var signs = Topic.all.map(topic => sign(topic, before, offer.terms))
-  for good in owned { signs[Int(good.topic)] = :owned }
+  for feature in Feature.all {
+    if @is_owned(stall, feature) { signs[Int(feature.topic)] = :owned }
+  }
+
+  by_interest = Interest.all.map(interest => @values_at(stall, interest))
   @revise(profile => {
-    var values = values_of(stall, profile)
-    for good in owned { values.by_feature[Int(good)] = 0 }
+    values = values_of(by_interest, profile)
     var likelihood = price_likelihood(values, previous, offer)
     for at, each in signs { likelihood *= each.likelihood(profile[at]) }
     likelihood
@@ -125,11 +127,22 @@ fn Belief.revise(edit self, likelihood: fn(Profile) -> F64) {
   for edit chance in @chances { chance /= total }
 }
 
-fn values_of(stall: Stall, profile: Profile) -> Values {
+// What each thing is worth to a buyer who has this interest in it, unless they already own one.
+fn Belief.values_at(self, stall: Stall, interest: Interest) -> Values {
   var by_feature: [Dollars; 9] = [0; 9]
   for feature in Feature.all {
-    percent = profile[Int(feature.topic)].percent(feature.topic)
-    by_feature[Int(feature)] = stall.tag(feature) * percent / 100
+    if @is_owned(stall, feature) { continue }
+    by_feature[Int(feature)] = stall.tag(feature) * interest.percent(feature.topic) / 100
+  }
+
+  Values { by_feature }
+}
+
+fn values_of(by_interest: [Values], profile: Profile) -> Values {
+  var by_feature: [Dollars; 9] = [0; 9]
+  for feature in Feature.all {
+    interest = profile[Int(feature.topic)]
+    by_feature[Int(feature)] = by_interest[Int(interest)].value(feature)
   }
 
   Values { by_feature }
