@@ -1,8 +1,8 @@
 # Notes
 
 ## Open questions about the spec
-- **In a day, what's said when no better deal existed at any price?** Taken as "You missed nothing that
-  you could have paid for", just as when there were better deals beyond your purse and credit.
+- **What's "her price" for terms that `back` returns to, if she has since asked less for more?** Taken
+  as that lower price, because of rule 9, although she never named it for exactly those terms.
 
 ## Rules that must always hold
 1. The merchant never accepts a deal that's worse for her than walking away, and never offers one.
@@ -19,6 +19,8 @@
 9. Neither A nor B is ever dearer than she has asked for the same terms, or for more than those.
 10. She never hears an offer under half the tags unless I made it on two lines running.
 11. My purse and credit never go below $0, and fall by exactly the deals that I struck.
+12. `back` costs neither of us any patience, and tells her nothing.
+13. `accept` takes exactly the A that was last printed.
 
 ## Other rules that a player would notice
 - You're always the buyer, for one bargain in each run, or up to three with `--day`. Only a day has a
@@ -35,12 +37,23 @@
   would lose you money.
 - B outlasts a call-back, at its price, and she doesn't pitch it again. It goes only if the new A gives
   everything that B does, for no more money.
+- `back` steps through the terms that she has quoted at this stall, as A or as B, most recently quoted
+  first. Within one reply, B is the more recent. Printing A and B again, as `look`, a question or
+  `back` does, isn't quoting them.
+- Each set of terms comes up once, and those now in B are skipped. After the oldest, A comes round to
+  where it began. With no other terms to step to, you're only told "There's nothing to go back to."
+- The A that you went back to stays until her next counteroffer or call-back, and stepping then starts
+  afresh. So it outlasts a question, and an offer that's held back, refused or turned away.
+- `back` works until the bargain ends, and in a day it includes terms that you can't pay for. For a
+  move that has to be typed twice, it's a line in between, even with nothing to go back to.
+- She judges offers and calls you back by her own last quote, whatever you've put in A. After a
+  walkout, that quote also gives the final terms that the missed deals are near to.
 - She has patience for 5 to 9 offers, and shows it when 2 or 3 are left. When it runs out she takes
   the offer in front of her or walks out. If that offer is polite, half the profit she'd ask will do.
 - An offer under half of the tags, or under 70% of her own value, is an insult. It costs double
   patience, makes her greedier and teaches her nothing.
-- Repeating terms for less than $3 more also costs double patience. So does repeating the terms in A
-  without closing an eighth of the gap.
+- Repeating terms for less than $3 more also costs double patience. So does repeating the terms of her
+  last counteroffer without closing an eighth of the gap.
 - She comes down faster when you do, and usually takes a little less than she asks.
 - She expects a buyer to open at 65% of the worth and to ask for what they want. One who doesn't can
   mislead her, and that's part of the game.
@@ -58,7 +71,7 @@
 - She may call you back only after two offers, if none was an insult and the last covered her own
   value. She then does at 85% of quiet markets and 25% of packed ones, and splits the difference.
 - An amount straight after a word that adds or drops, as in `drop 10`, is refused at no cost.
-- An offer with no price has to ask for something more than she has quoted.
+- An offer with no price has to ask for something more than the A or B that it starts from.
 - `no teapot` drops the teapot, but `no, teapot` only turns her down, and asks for it.
 - `without` and `no` cover a list of goods, as in `without the lamp, owl`. A price, `with`, `for`, or
   a way to deliver or to pay ends the list.
@@ -96,3 +109,5 @@
 - A missed deal is priced at the most that you could have paid on arriving, if that's below the even
   share. It counts if it's still no worse for her. The sum left on the table and the verdict go by
   those deals too.
+- With no missed deal to show, a day says "You missed nothing that you could have paid for", even when
+  no better deal existed at any price.
