@@ -12,6 +12,7 @@ import ./page { Page }
 pub type Game {
   pub readonly bargain: Bargain,
   pub readonly has_quit: Bool = false,
+  a: Deal,  // What's shown as A. It's kept out of the bargain, so that she can't see it.
   doubted: Move? = none,  // The last line's move, if it was held back with a warning.
 }
   claim every method { @bargain.market == old @bargain.market }
@@ -25,21 +26,22 @@ table Doubt | warning: Str {
 pub fn Game.new(market: Market, take gossip: Belief = Belief()) -> Game {
   claim result.bargain.market == market and result.doubted is none and not result.is_over()
 
-  Game { bargain: Bargain(market, gossip) }
+  bargain = Bargain(market, gossip)
+  Game { a: bargain.seller.quote, bargain }
 }
 
 pub fn Game.is_over(self) -> Bool { @bargain.ending is not none }
 
 pub fn Game.opening(self, is_first: Bool = true) -> Text {
   var out = Page()
-  narration.opening(edit out, @bargain, is_first)
+  narration.opening(edit out, @bargain, @a, is_first)
   out.text
 }
 
 pub fn Game.respond(edit self, line: Str) -> Text {
   require not @is_over()
   spec was = old @bargain
-  spec a = was.seller.quote
+  spec a = old @a
   spec b = was.seller.suggestion?.deal
   spec said = command.parse(line, was.market.stall, a, b) catch _ { :look }
 
@@ -106,7 +108,7 @@ pub fn Game.respond(edit self, line: Str) -> Text {
   doubted = @doubted.take()
   stall = @bargain.market.stall
   suggestion = @bargain.seller.suggestion?.deal
-  order = command.parse(line, stall, @bargain.seller.quote, suggestion) catch mistake {
+  order = command.parse(line, stall, @a, suggestion) catch mistake {
     out.say(narration.mistake(stall, mistake))
     return out.text
   }
@@ -116,7 +118,7 @@ pub fn Game.respond(edit self, line: Str) -> Text {
     :look => {
       narration.stall_sheet(edit out, @bargain)
       out.line()
-      narration.standing(edit out, @bargain)
+      narration.standing(edit out, @bargain, @a)
     }
     :check(offer) if not @bargain.can_afford(offer) =>
       narration.cannot_pay(edit out, @bargain, offer)
@@ -166,11 +168,14 @@ fn Game.play(edit self, edit out: Page, move: Move) {
 
   // The player is told what came of the move, which includes any warning.
   claim after Bargain.play(played, _) returned happened {
-    any narration.event(_, told, what) returned _ { identical(told, played) and what == happened }
+    any narration.event(_, told, _, what) returned _ {
+      identical(told, played) and what == happened
+    }
   }
 
   @has_quit = move == :quit
   event = @bargain.play(move)
-  narration.event(edit out, @bargain, event)
+  if event is :countered(_) | :called_back { @a = @bargain.seller.quote }
+  narration.event(edit out, @bargain, @a, event)
   if event is :ended(ending) { debrief.tell(edit out, @bargain, ending) }
 }

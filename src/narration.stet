@@ -20,7 +20,7 @@ pub fn day_heading(edit out: Page, day: u64, position: Int, stall_count: Int) {
   }
 }
 
-pub fn opening(edit out: Page, bargain: Bargain, is_first: Bool) {
+pub fn opening(edit out: Page, bargain: Bargain, a: Deal, is_first: Bool) {
   stall = bargain.market.stall
   out.say(
     "You've stopped at {stall.merchant_name}'s stall for the {stall.goods[0].title}, and "
@@ -46,7 +46,7 @@ pub fn opening(edit out: Page, bargain: Bargain, is_first: Bool) {
     out.say("\"And don't go making eyes at {names}. It would break my heart.\"")
   }
 
-  standing(edit out, bargain)
+  standing(edit out, bargain, a)
 }
 
 pub fn stall_sheet(edit out: Page, bargain: Bargain) {
@@ -88,11 +88,11 @@ pub fn help(edit out: Page) {
 }
 
 // The quotes that the player can accept, and the money and time that they have left.
-pub fn standing(edit out: Page, bargain: Bargain) {
-  out.line("  A: {appraisal(bargain, bargain.seller.quote)}")
+pub fn standing(edit out: Page, bargain: Bargain, a: Deal) {
+  out.line("  A: {appraisal(bargain, a)}")
   if bargain.seller.suggestion is some(other) { out.line("  B: {appraisal(bargain, other.deal)}") }
   if bargain.market.buyer.funds is some(funds) {
-    beyond = quotes_beyond_funds(bargain).join(" or ")
+    beyond = quotes_beyond_funds(bargain, a).join(" or ")
     out.line(
       funds_text(funds) + if beyond.is_empty() { "" } else { " You can't pay for {beyond}." }
     )
@@ -105,9 +105,9 @@ pub fn standing(edit out: Page, bargain: Bargain) {
   })
 }
 
-fn quotes_beyond_funds(bargain: Bargain) -> List<Text> {
+fn quotes_beyond_funds(bargain: Bargain, a: Deal) -> List<Text> {
   var labels = List<Text>()
-  if not bargain.can_afford(bargain.seller.quote) { labels.push("A") }
+  if not bargain.can_afford(a) { labels.push("A") }
   if bargain.seller.suggestion is some(b) and not bargain.can_afford(b.deal) { labels.push("B") }
   labels
 }
@@ -130,7 +130,7 @@ pub fn terms_text(stall: Stall, terms: Terms) -> Text {
   "{stall.goods_in(terms).join(" + ")}, {terms.delivery.name}, {terms.payment.name}"
 }
 
-pub fn event(edit out: Page, bargain: Bargain, what: Event) {
+pub fn event(edit out: Page, bargain: Bargain, a: Deal, what: Event) {
   claim if what is :countered(_) and bargain.seller.is_restless() {
     any warning(_) returned words { Page.say(prose: words) called }
   }
@@ -141,17 +141,17 @@ pub fn event(edit out: Page, bargain: Bargain, what: Event) {
       if bargain.seller.hunch is some(hunch) { out.say(glance(bargain.market.stall, hunch)) }
       if bargain.seller.suggestion is some(other) { out.say(pitch(bargain, other)) }
       if bargain.seller.is_restless() { out.say(warning(bargain.turns_left)) }
-      standing(edit out, bargain)
+      standing(edit out, bargain, a)
     }
     :answered(feature) => {
       out.say(story(bargain, feature))
-      standing(edit out, bargain)
+      standing(edit out, bargain, a)
     }
     :called_back => {
       out.say("You're three stalls away when she shouts. \"Wait! We'll split the difference.\"")
-      standing(edit out, bargain)
+      standing(edit out, bargain, a)
     }
-    :too_late => standing(edit out, bargain)
+    :too_late => standing(edit out, bargain, a)
     :cannot_pay(asked) => cannot_pay(edit out, bargain, asked)
     :ended(ending) => out.say(farewell(bargain, ending))
   }
