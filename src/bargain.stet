@@ -71,7 +71,7 @@ pub fn Bargain.gossip(self) -> Belief { @seller.gossip(@deal()) }
 
 pub fn Bargain.play(edit self, move: Move) -> Event {
   require @ending is none
-  proved require if move is :accept(quote) { @seller.has_quoted(quote) }
+  proved require if move is :accept(quote) { @seller.is_bound_to(quote) }
   claim if result is :ended(ending) { @ending == ending } else { @ending is none }
 
   // The buyer is only held to a deal that they offered or accepted.
@@ -186,7 +186,7 @@ fn Bargain.end(edit self, ending: Ending) -> Event {
 pub fn keeps_secrets(edit one: Bargain, edit other: Bargain, move: Move) -> ProofOnly<Bool> {
   proved require one.ending is none and other.ending is none
   proved require identical(one.seller, other.seller) and one.can_haggle() == other.can_haggle()
-  proved require if move is :accept(quote) { one.seller.has_quoted(quote) }
+  proved require if move is :accept(quote) { one.seller.is_bound_to(quote) }
   proved require if move is :offer(asked) | :accept(asked) {
     one.can_afford(asked) == other.can_afford(asked)
   }

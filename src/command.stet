@@ -3,7 +3,7 @@ import ./bargain { Move }
 import ./deal { Deal, Feature, Price, Terms }
 import ./market { Stall }
 
-pub type Command = play(Move) | check(Deal) | look | help
+pub type Command = play(Move) | check(Deal) | back | look | help
 
 pub type Mistake =
   | unknown_word(Text)
@@ -30,6 +30,7 @@ pub fn parse(line: Str, stall: Stall, quote: Deal, suggestion: Deal? = none) -> 
   match words {
     [] | ["look"] => :look
     ["help"] => :help
+    ["back"] | ["go", "back"] => :back
     ["accept" | "deal"] | ["accept" | "deal", "a" | "b"] => :play(:accept(base))
     ["walk"] | ["walk", "away"] => :play(:walk)
     ["quit"] => :play(:quit)

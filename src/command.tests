@@ -53,6 +53,8 @@ test "the other commands" {
   expect typed(each("accept", "accept A", "Deal!")) == :play(:accept(quote))
   expect typed(each("walk", "walk away")) == :play(:walk)
   expect typed(each("", "look")) == :look
+  expect typed(each("back", "go back", "Go back!")) == :back
+  expect typed(each("go", "back 2", "80 back")) fails :unknown_word(_)
   expect typed(each("ask owl", "ask about the owl?")) == :play(:ask(:third_extra))
   expect typed("ask about delivery") == :play(:ask(:tonight))
   expect typed("ask payment") == :play(:ask(:later))

@@ -120,6 +120,7 @@ pub fn Game.respond(edit self, line: Str) -> Text {
       out.line()
       narration.standing(edit out, @bargain, @a)
     }
+    :back => @go_back(edit out)
     :check(offer) if not @bargain.can_afford(offer) =>
       narration.cannot_pay(edit out, @bargain, offer)
     :check(offer) => out.line("  {narration.appraisal(@bargain, offer)}")
@@ -148,6 +149,15 @@ pub fn Game.abandon(edit self) -> Text {
   out.text
 }
 
+fn Game.go_back(edit self, edit out: Page) {
+  if @bargain.seller.quote_before(@a.terms) is some(earlier) {
+    @a = earlier
+    narration.standing(edit out, @bargain, @a)
+  } else {
+    out.line("There's nothing to go back to.")
+  }
+}
+
 fn Game.doubt_about(self, move: Move) -> (Deal, Doubt)? {
   proposed = match move {
     :offer(offer) if @bargain.can_haggle() or @bargain.seller.is_bound_to(offer) => offer
@@ -164,7 +174,7 @@ fn Game.doubt_about(self, move: Move) -> (Deal, Doubt)? {
 }
 
 fn Game.play(edit self, edit out: Page, move: Move) {
-  proved require if move is :accept(quote) { @bargain.seller.has_quoted(quote) }
+  proved require if move is :accept(quote) { @bargain.seller.is_bound_to(quote) }
 
   // The player is told what came of the move, which includes any warning.
   claim after Bargain.play(played, _) returned happened {

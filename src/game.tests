@@ -311,3 +311,45 @@ test "a late offer that can't be paid for is refused as that, whether or not it 
     == ["You can't pay for that. Purse $250, credit $150."]
   expect game.bargain == before
 }
+
+const nothing_earlier = "There's nothing to go back to.\n"
+
+test "the help lists back" {
+  expect Game(sample)
+    .opening()
+    .contains(
+      "makes one\n  back                    put earlier terms back in A, for free\n  accept,"
+    )
+}
+
+test "back steps from the latest terms to the oldest, and then comes round" {
+  var game = after(1, ["75 with portrait tonight", "90"])
+  before = game.bargain
+  for (line, a) in [
+    ("back", "$160 for trunk + teapot + portrait, tonight, cash (you +$5)"),
+    ("go back", "$80 for trunk, carry, cash (you -$3)"),
+    ("back", "$125 for trunk + portrait, tonight, cash (you +$29)"),
+  ] {
+    expect game.respond(line) == "  A: {a}\nYou have patience for 5 more turns.\n"
+    expect game.bargain == before
+  }
+
+  _ = game.respond("accept")
+  expect game.bargain.ending == :struck(offer(125, [:fourth_extra, :tonight]))
+}
+
+test "there's nothing to go back to if she has only quoted the terms in A and B" {
+  var game = each(after(1, []), after(1, ["45"]))
+  before = game
+  expect game.respond("back") == nothing_earlier
+  expect game == before
+}
+
+test "earlier terms come down to what she has since asked for more, and can be had for that" {
+  var game = after(20, ["99 with banjo teapot"])
+  expect game.respond("109").contains("B: $172 for armchair + banjo, carry, cash")
+  expect game.respond("walk").contains("A: $160 for armchair + teapot + banjo, carry, cash")
+  expect game.respond("back").starts_with("  A: $160 for armchair + banjo, carry, cash")
+  _ = game.respond(each("accept", "160"))
+  expect game.bargain.ending == :struck(offer(160, [:fourth_extra]))
+}

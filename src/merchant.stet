@@ -96,6 +96,26 @@ pub fn Merchant.is_bound_to(self, offer: Deal) -> Bool {
   @ceiling(offer.terms, is_bluffing: true) is some(least) and offer.price >= least
 }
 
+// Her price for the terms that she quoted before these, or for the latest if these are the oldest.
+// It's what an offer could hold her to, so it has come down if she has since asked less for more.
+pub fn Merchant.quote_before(self, shown: Terms) -> Deal? {
+  round = @terms_to_go_back_to()
+  at = round.find(shown) else panic("A has terms that she quoted, and not B's")
+  terms = round[(at + 1) % round.size]
+  if terms == shown { return none }
+  Deal { terms, price: @ceiling(terms, is_bluffing: true) else panic("she has quoted them") }
+}
+
+// All that she has quoted apart from B's, each once, with the most recently quoted first.
+fn Merchant.terms_to_go_back_to(self) -> List<Terms> {
+  var round = List<Terms>()
+  for _, earlier in reverse @quoted {
+    if earlier.terms != @suggestion?.deal.terms { round.push_unique(earlier.terms) }
+  }
+
+  round
+}
+
 pub fn Merchant.answer(edit self, offer: Deal) -> Answer {
   claim if result == :accepts { offer.merchant_gain(@character.values) >= 0 }
   claim if result == :walks_out { (old self).is_restless() }

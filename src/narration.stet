@@ -80,6 +80,7 @@ pub fn help(edit out: Page) {
       ["ask about the teapot", "spend a turn to sound her out"],
       ["check 85 with teapot", "see what an offer is worth to you, for free"],
       ["b 90", "start from her suggestion B, when she makes one"],
+      ["back", "put earlier terms back in A, for free"],
       ["accept, accept b, walk", "take one of her prices, or turn to go"],
       ["look, help, quit", "see the stall or this list, or stop at once"],
     ],
