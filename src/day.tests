@@ -103,3 +103,19 @@ test "if nobody has heard an offer or a question, she plays as she does alone" {
 
   expect day.game.bargain.seller.quote.price == 128
 }
+
+test "back keeps to this stall's terms, and includes those that can't be paid for" {
+  var day = Day(1)
+  expect day.typing(["75 with portrait tonight", "90", "accept", "back"])
+    == "There's nothing to go back to.\n"
+  expect day.typing(["95", "100", "back"]).lines() == [
+    "  A: $129 for telescope, tonight, cash (you +$37)",
+    "  B: $119 for telescope, carry, later (you +$28)",
+    "Purse $125, credit $150. You can't pay for A.",
+    "You have patience for 5 more turns.",
+  ]
+  expect day.respond("accept").lines() == [
+    "  $129 for telescope, tonight, cash (you +$37)",
+    "You can't pay for that. Purse $125, credit $150.",
+  ]
+}

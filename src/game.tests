@@ -353,3 +353,76 @@ test "earlier terms come down to what she has since asked for more, and can be h
   _ = game.respond(each("accept", "160"))
   expect game.bargain.ending == :struck(offer(160, [:fourth_extra]))
 }
+
+test "check, look and accept use the A that's shown, which outlasts a question" {
+  var game = after(1, ["75 with portrait tonight", "90", "96 with clock"])
+  a = "  A: $125 for trunk + portrait, tonight, cash (you +$29)"
+  expect game.respond("back").lines() == [a, "You have patience for 4 more turns."]
+  expect game.respond("check 110") == "  $110 for trunk + portrait, tonight, cash (you +$44)\n"
+  for line in ["ask about the clock", "look"] {
+    expect game.respond(line).lines().last_items(2) == [a, "You have patience for 3 more turns."]
+  }
+
+  expect game.respond("accept").contains("you 3 of 7, Madame Zelenka 2 of 5")
+  expect game.bargain.ending == :struck(offer(125, [:fourth_extra, :tonight]))
+}
+
+test "back skips B and leaves it alone, and is a line in between" {
+  var game = after(1, ["back", "75 with portrait tonight"])
+  (oldest, latest) = (game.respond("back"), game.respond("back"))
+  rest = "  B: $160 for trunk + teapot + portrait, tonight, cash (you +$5)\n"
+    + "You have patience for 6 more turns.\n"
+  expect oldest == "  A: $80 for trunk, carry, cash (you -$3)\n{rest}"
+  expect latest == "  A: $136 for trunk + portrait, tonight, cash (you +$18)\n{rest}"
+  for _ in 0..2 {
+    expect game.respond("back") == oldest
+    expect game.respond("accept").contains(loss_warning)
+    expect game.respond("back") == latest
+  }
+}
+
+test "back is a line in between even with nothing to go back to" {
+  var game = Game(Market(1))
+  line = each("accept", "39")
+  held = game.respond(line)
+  expect game.respond("back") == nothing_earlier
+  expect game.respond(line) == held and held.contains("Say it again")
+}
+
+test "an offer starts from the A that's shown, and her counteroffer starts the stepping afresh" {
+  var game = after(1, ["75 with portrait tonight", "90", "96 with clock"])
+  var spelled_out = copy game
+  _ = game.respond("back")
+  expect game.respond("98") == spelled_out.respond("98 without clock")
+  rest = "  B: $116 for trunk + clock + portrait, tonight, cash (you +$51)\n"
+    + "You have patience for 3 more turns.\n"
+  expect game.respond("back")
+    == "  A: $160 for trunk + teapot + portrait, tonight, cash (you +$5)\n{rest}"
+  expect game.respond("back") == "  A: $80 for trunk, carry, cash (you -$3)\n{rest}"
+  expect game.respond("quit") == spelled_out.respond("quit")
+}
+
+test "going back changes neither the call-back nor the cards on the table" {
+  var game = after(1, ["75 with portrait tonight", "90", "back", "back"])
+  var plain = after(1, ["75 with portrait tonight", "90"])
+  expect game.respond("walk") == plain.respond("walk")
+  last_word = "That's her last word. Accept, or walk."
+  expect game.respond("back").lines()
+    == ["  A: $160 for trunk + teapot + portrait, tonight, cash (you +$5)", last_word]
+  expect game.respond("back").lines() == ["  A: $80 for trunk, carry, cash (you -$3)", last_word]
+  expect game.respond("walk") == plain.respond("walk")
+}
+
+test "an earlier B can be gone back to and accepted when the player's patience is gone" {
+  var game = after(1, ["45", "50"])
+  for _ in 0..5 { _ = game.respond("ask teapot") }
+  shown = game.respond("back")
+  expect shown.lines() == [
+    "  A: $91 for trunk + portrait, carry, cash (you +$24)",
+    "  B: $96 for trunk, tonight, cash (you +$20)",
+    "Your patience is gone. Accept, or walk.",
+  ]
+  expect game.respond(each("90", "ask teapot")) == shown
+  expect game.respond("accept").contains("you 0 of 7, Madame Zelenka 3 of 5")
+  expect game.bargain.ending == :struck(offer(91, [:fourth_extra]))
+}
