@@ -1,4 +1,5 @@
 // Plays whole games, and judges them as a player would: by what was typed and what was printed.
+import arrays
 import random { Rng }
 import ./day { Day }
 import ./deal { Deal, Delivery, Feature, Payment, Terms, Values }
@@ -20,6 +21,7 @@ type Line =
   | accepts_b
   | asks(Feature)
   | walks
+  | goes_back
   | idles(Idle)
 
 // Lines that should cost nothing, and how the answer to each begins.
@@ -48,6 +50,8 @@ data Seen {
   a: Deal,
   b: Deal? = none,
   asked: List<Deal>,
+  recent: List<Terms> = [Terms {}],  // The terms that she has quoted, latest first.
+  steps_back: Int = 0,               // Since she last quoted.
   can_haggle: Bool = true,
   was_warned: Bool = false,
   held: Intent? = none,       // The last line was held back, to be said again.
@@ -95,6 +99,7 @@ fn Line.said(self, seen: Seen) -> (Text, Intent) {
     :accepts_b => ("accept b", if seen.b is some(b) { :accepting(b) } else { :no_move })
     :asks(feature) => ("ask {stall.name(feature)}", :other_move)
     :walks => ("walk", :other_move)
+    :goes_back => ("back", :no_move)
     :idles(idle) => (idle.text, :no_move)
   }
 }
@@ -159,6 +164,37 @@ fn Seen.hear(edit self, quote: Deal) {
   @asked.push_unique(quote)
 }
 
+fn Seen.start_afresh(edit self) {
+  fresh: List<Terms> = if @b is some(b) { [b.terms, @a.terms] } else { [@a.terms] }
+  @recent = fresh + @recent.filter(terms => not fresh.has(terms))
+  @steps_back = 0
+}
+
+// Returns the A that `back` should print.
+fn Seen.step_back(edit self) -> Deal? {
+  choices = @recent.filter(terms => terms != @b?.terms)
+  if choices.size == 1 { return none }
+  @steps_back += 1
+  var cheapest = Deal { terms: choices[@steps_back % choices.size], price: 0 }
+  while not @is_met_by(cheapest) { cheapest.price += 1 }
+  cheapest
+}
+
+// Only a counteroffer or a call-back may change B, and only those and `back` may change A.
+fn Seen.read_answer(edit self, line: Line, intent: Intent, screen: Str) {
+  (a, b) = (printed_deal(screen, "A:", @stall), printed_deal(screen, "B:", @stall))
+  is_counter = intent is :offering(_) and @can_haggle and a is not none
+  has_quoted = is_counter or screen.contains("split the difference")
+  if line is :goes_back {
+    expect a == @step_back()
+    expect screen.starts_with(if a is none { "There's nothing to go back to." } else { "  A:" })
+  }
+
+  if a is not none and not has_quoted { expect b == @b and (line is :goes_back or a == @a) }
+  @read(screen)
+  if has_quoted { @start_afresh() }
+}
+
 fn Seen.is_met_by(self, offer: Deal) -> Bool {
   @asked.any(quote => gives_no_more(offer.terms, quote.terms) and offer.price >= quote.price)
 }
@@ -219,7 +255,7 @@ fn type_line(edit game: Game, edit seen: Seen, line: Line) -> Text {
   }
 
   if line is :idles(idle) { expect screen.starts_with(idle.answer) }
-  seen.read(screen)
+  seen.read_answer(line, intent, screen)
   screen
 }
 
@@ -387,6 +423,53 @@ test "games keep the rules after a call-back" {
   expect deals.count(line => line is :nudges_b(_)) >= 5
 }
 
+// Goes back up to three times before each line.
+fn with_backs(edit rng: Rng, lines: [Line]) -> List<Line> {
+  lines.flat_map(line => List.filled(rng.below(4), Line.goes_back) + [line])
+}
+
+test "games keep the rules when the player keeps going back" {
+  var deals = List<Line>()
+  for seed in 0..200 {
+    var rng = random.new(u64(4000 + seed))
+    lines = List.filled_by(30, _ => patient_line(edit rng))
+    opening: List<Line> = [:adds(30, Feature.all[seed % 9]), :nudges(30), :walks]
+    (last, screen) = play(u64(seed), opening[..seed % 4] + with_backs(edit rng, lines))
+    if screen.contains("shakes on it") and last is some(line) { deals.push(line) }
+  }
+
+  expect deals.count(line => line is :accepts) >= 10
+  expect deals.count(line => line is :nudges(_) | :adds(_, _) | :drops(_, _)) >= 10
+}
+
+test "she answers as if the player had never gone back, and had spelled each offer out" {
+  var replies = List<Text>()
+  for seed in 0..200 {
+    var rng = random.new(u64(5000 + seed)), game = Game(Market(u64(seed))), plain = copy game
+    (stall, a) = (game.bargain.market.stall, game.bargain.seller.quote)
+    var seen = Seen { stall, a, asked: [a] }
+    offers = List.filled_by(2 + seed % 4, _ => Line.adds(35, Feature.all[rng.below(9)]))
+    for line in with_backs(edit rng, offers + [Line.walks, Line.walks]) {
+      if game.is_over() { break }
+      (text, intent) = line.said(seen)
+      screen = game.respond(text)
+      seen.read(screen)
+      if line is :goes_back {
+        _ = plain.respond("look")  // Either is a line in between, for a move that was held back.
+        continue
+      }
+
+      spelled_out = if intent is :offering(offer) { in_full(stall, offer).0 } else { text }
+      expect plain.respond(spelled_out) == screen and plain.bargain == game.bargain
+      replies.push(screen)
+    }
+  }
+
+  for outcome in ["shakes on it", "split the difference", "You walk off", "She's annoyed"] {
+    expect replies.count(reply => reply.contains(outcome)) >= 10
+  }
+}
+
 // Drawn lines hardly ever hit on the best terms.
 test "playing again for the best missed terms misses nothing" (seed: u64) {
   (_, walkout) = play(seed, [:walks])
@@ -478,4 +561,12 @@ test "long days keep the rules, and often run short of money" {
 
   expect left.count(((purse, _)) => purse < 60) >= 20
   expect left.count(((_, credit)) => credit < 60) >= 20
+}
+
+test "days keep the rules when the player keeps going back" {
+  for seed in 0..50 {
+    var rng = random.new(u64(6000 + seed))
+    stalls = [shopping(edit rng), shopping(edit rng), shopping(edit rng)]
+    _ = play_day(u64(seed), arrays.map(stalls, lines => with_backs(edit rng, lines)))
+  }
 }

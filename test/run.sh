@@ -45,3 +45,12 @@ expect_text 'CARDS ON THE TABLE'
 } | "$PROGRAM" --day --seed 2 > out
 expect_text "You can't pay for that. Purse \$35, credit \$150."
 expect_text "THE DAY'S RECKONING"
+
+# Nor does going round and round her three sets of terms.
+{
+  printf '75 with portrait tonight\n90\n'
+  yes back | head -n 199999
+  echo accept
+} | "$PROGRAM" --seed 1 > out
+expect_text 'Patience left: you 5 of 7, Madame Zelenka 3 of 5.'
+expect_text '+$64  $160 for trunk + teapot + portrait, tonight, cash'
