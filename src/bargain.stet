@@ -122,6 +122,13 @@ pub fn Bargain.play(edit self, move: Move) -> Event {
     }
   }
 
+  // Only a counteroffer or a call-back changes any of her prices.
+  claim if result is not :countered(_) | :called_back {
+    every asked: Deal {
+      if (old @seller).is_asking(asked) { @seller.is_asking(asked) }
+    }
+  }
+
   // She never calls back a buyer who has insulted her.
   claim if result == :countered(:insulting) { not @seller.may_chase }
   claim if result == :called_back { (old @seller).may_chase }

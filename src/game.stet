@@ -17,6 +17,10 @@ pub type Game {
 }
   claim every method { @bargain.market == old @bargain.market }
 
+  // A is always at her price, so it's never worse for her than walking away.
+  claim @bargain.seller.is_asking(@a)
+  claim @a.price >= @bargain.market.character.values.total(@a.terms)
+
 // Why a move has to be typed twice.
 table Doubt | warning: Str {
   loss      | "That's worse for you than walking away."
@@ -33,6 +37,8 @@ pub fn Game.new(market: Market, take gossip: Belief = Belief()) -> Game {
 pub fn Game.is_over(self) -> Bool { @bargain.ending is not none }
 
 pub fn Game.opening(self, is_first: Bool = true) -> Text {
+  claim last narration.standing(_, _, printed) returned _ and printed == @a
+
   var out = Page()
   narration.opening(edit out, @bargain, @a, is_first)
   out.text
@@ -45,8 +51,20 @@ pub fn Game.respond(edit self, line: Str) -> Text {
   spec b = was.seller.suggestion?.deal
   spec said = command.parse(line, was.market.stall, a, b) catch _ { :look }
 
-  // Only a move changes the bargain, so a line that isn't understood costs nothing.
+  // Only a move changes the bargain, so `back` and a line that isn't understood cost nothing, and
+  // tell her nothing.
   claim if said is not :play(_) { identical(@bargain, was) }
+
+  // The A that the next line starts from is the one that was last printed.
+  claim every narration.standing(_, _, printed) returned _ { printed == @a }
+  claim @a == a or narration.standing called
+
+  // Apart from `back`, only a counteroffer or a call-back changes it.
+  claim if (any Bargain.play(_, _) returned event { event is :countered(_) | :called_back }) {
+    @a == @bargain.seller.quote
+  } else {
+    @a == a or said == :back
+  }
 
   // A deal is the one that the line offered, or the A or B that it accepted.
   claim if @bargain.ending is some(:struck(struck)) {

@@ -96,9 +96,24 @@ pub fn Merchant.is_bound_to(self, offer: Deal) -> Bool {
   @ceiling(offer.terms, is_bluffing: true) is some(least) and offer.price >= least
 }
 
+// She has quoted these terms, and this is the least that she has asked for them or for more.
+pub spec fn Merchant.is_asking(self, asked: Deal) -> Bool {
+  (any quote in @quoted { quote.terms == asked.terms })
+    and (any quote in @quoted { meets(asked, quote) })
+    and (every quote in @quoted { keeps_to(asked, quote) })
+}
+
 // Her price for the terms that she quoted before these, or for the latest if these are the oldest.
 // It's what an offer could hold her to, so it has come down if she has since asked less for more.
 pub fn Merchant.quote_before(self, shown: Terms) -> Deal? {
+  claim if result is some(earlier) {
+    @is_asking(earlier) and earlier.terms != shown and earlier.terms != @suggestion?.deal.terms
+  } else {
+    every quote in @quoted {
+      quote.terms == shown or quote.terms == @suggestion?.deal.terms
+    }
+  }
+
   round = @terms_to_go_back_to()
   at = round.find(shown) else panic("A has terms that she quoted, and not B's")
   terms = round[(at + 1) % round.size]
@@ -108,6 +123,16 @@ pub fn Merchant.quote_before(self, shown: Terms) -> Deal? {
 
 // All that she has quoted apart from B's, each once, with the most recently quoted first.
 fn Merchant.terms_to_go_back_to(self) -> List<Terms> {
+  claim every quote in @quoted {
+    result.has(quote.terms) or quote.terms == @suggestion?.deal.terms
+  }
+
+  claim every terms in result {
+    terms != @suggestion?.deal.terms and any quote in @quoted { quote.terms == terms }
+  }
+
+  claim every at, terms in result { not result[..at].has(terms) }
+
   var round = List<Terms>()
   for _, earlier in reverse @quoted {
     if earlier.terms != @suggestion?.deal.terms { round.push_unique(earlier.terms) }
