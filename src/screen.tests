@@ -1,5 +1,4 @@
 // Plays whole games, and judges them as a player would: by what was typed and what was printed.
-import arrays
 import random { Rng }
 import ./day { Day }
 import ./deal { Deal, Delivery, Feature, Payment, Terms, Values }
@@ -566,7 +565,8 @@ test "long days keep the rules, and often run short of money" {
 test "days keep the rules when the player keeps going back" {
   for seed in 0..50 {
     var rng = random.new(u64(6000 + seed))
-    stalls = [shopping(edit rng), shopping(edit rng), shopping(edit rng)]
-    _ = play_day(u64(seed), arrays.map(stalls, lines => with_backs(edit rng, lines)))
+    var stalls = [shopping(edit rng), shopping(edit rng), shopping(edit rng)]
+    for edit lines in stalls { lines = with_backs(edit rng, lines) }
+    _ = play_day(u64(seed), stalls)
   }
 }
