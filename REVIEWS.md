@@ -58,3 +58,66 @@ These follow the rules as written, but could hurt a player.
 Two other named gaps look harmless. "She can refuse more than she'd have taken" didn't turn up in a sweep
 of first and second offers at 300 stalls. After paying $1,000,000 you're told that you missed nothing,
 which is only true because no higher price can be offered.
+
+## 2027-01-08, second review, at 86845d9
+The code hasn't changed, so the three bugs above still stand.
+
+### What was tried
+- About 85 more lines: ones that ask for something without naming it, ones that turn a price down,
+  repeats in other words, and odd numbers. These found bugs 1 to 3.
+- Her unproved rules, at 6,000 stalls of the built program, a third of them second in a day. Each game
+  was cut short after every move to read her patience and guesses (21,000 offers, 3,800 questions).
+  That checked insults, repeats, her remarks about keenness, that a B pitched as cheaper is cheaper,
+  and when she calls back and at what price. It found only bug 4. She bluffed at 67% of stalls, and
+  called back at 85% of quiet markets and 23% of packed ones, which fits NOTES.md.
+- 547 sweeps of the price on a third or later offer. She never refused more than she'd have taken.
+- 120,000 offers put to the same merchant with and without her bluff, in a scratch test, leaving out
+  the two cases in NOTES.md. The bluff never made her refuse one.
+- A real terminal with Ctrl-D, a line that arrives in pieces, closed input and a full disk. All fine.
+- The owner's cases. All match, apart from the help's new line for `back` in examples.jsonl.
+
+### Bugs, worst first
+The first two bind the player at once, with no warning, to a deal that they didn't offer. That breaks
+rule 6 in NOTES.md, and README.md's "read as meant, or else refused". The last two are small.
+
+1. **Turning her price down buys at that price.**
+
+       printf '75 with portrait tonight\n136? no!\n' | tmp/main --seed 1
+
+   She has just asked $136.
+   - Right: a refusal at no cost, as `no!` and `not 136` get. The line offers nothing.
+   - Got: a deal at `$136 for trunk + portrait, tonight, cash` (you +$18), from a player who had six
+     turns left. README.md's day gets the same terms for $107.
+   - `b? 160? no!` likewise buys B at its full $160. This is close to the first review's bug 2, but
+     here it's the price that's refused, and the player wanted no deal at all.
+
+2. **A request for delivery, or to add or drop "it", is left out of the deal without a word.**
+
+       printf '76 and deliver it\n' | tmp/main --seed 1
+
+   - Right: a refusal at no cost, as `76 with delivery` gets, since the line doesn't say when. She turns
+     down $76 with either delivery.
+   - Got: a deal at `$76 for trunk, carry, cash`. She shakes on it, and you carry it home.
+     `76 deliver` and `76, deliver it please` do the same.
+   - After `75 with portrait tonight`, `90`, `105`, she offers the clock too, at the same $116. Then
+     `116 and throw it in` pays $116 and doesn't get the clock (you +$38, and not +$51).
+   - After `75 with portrait tonight`, `130, the portrait, drop it` buys the portrait.
+
+3. **A losing deal that's asked for twice running isn't struck, if just one of the lines is `accept`.**
+
+       printf 'accept\n80\naccept\n80\n' | tmp/main --seed 1
+
+   - Right: a deal at $80 on the second line. NOTES.md says "The repeat may be in other words", and
+     README.md that such a deal "has to be asked for on two lines running", and "one repeat is always
+     enough".
+   - Got: `$80 for trunk, carry, cash (you -$3)` and "Say it again if you mean it" all four times, and no
+     deal. `accept` and then `deal` works, and so does `80` and then `$80 cash`.
+
+4. **Adding $1 or $2 to an insult isn't counted as a repeat.**
+
+       printf '73 saturday half\n75\n' | tmp/main --seed 1579
+
+   - Right, by NOTES.md: "Repeating terms for less than $3 more also costs double patience", so she has
+     2 of 6 left.
+   - Got: she isn't annoyed, and has 3 of 6. It favors the player. If an insult "teaches her nothing" is
+     meant to cover this, then only the rule's wording is wrong.
