@@ -426,3 +426,35 @@ test "an earlier B can be gone back to and accepted when the player's patience i
   expect game.respond("accept").contains("you 0 of 7, Madame Zelenka 3 of 5")
   expect game.bargain.ending == :struck(offer(91, [:fourth_extra]))
 }
+
+// The line gets just this answer, and changes nothing that she knows or that's on the table.
+fn Game.expect_refusal(edit self, line: Str, answer: Str) {
+  (bargain, a) = (@bargain, @a)
+  expect @respond(line) == "{answer}\n"
+  expect @bargain == bargain and @a == a
+}
+
+const stray_no = "She can't tell what you're turning down. Say only what you're offering."
+
+test "turning her price down doesn't buy at that price, even after her last word" {
+  var game = after(1, ["75 with portrait tonight"])
+  for line in ["136? no!", "b? 160? no!", "no 136", "tonight? no, 130", "check 130? no!"] {
+    game.expect_refusal(line, stray_no)
+  }
+
+  expect game.respond("no, 90").contains("A: $125 for trunk + portrait, tonight, cash")
+  expect game.respond("walk").contains("A: $107 for trunk + portrait, tonight, cash")
+  game.expect_refusal("107? no!", stray_no)
+  expect game.respond("107").contains("you 5 of 7, Madame Zelenka 3 of 5")
+  expect game.bargain.ending == :struck(offer(107, [:fourth_extra, :tonight]))
+}
+
+test "turning down B or cash doesn't offer it" {
+  var game = after(23, ["75 later", "85"])
+  for line in ["no b, 150", "b? no, 150", "no b, a 150", "cash? no, 150"] {
+    game.expect_refusal(line, stray_no)
+  }
+
+  _ = game.respond("150")
+  expect game.bargain.ending == :struck(offer(150, [:later]))
+}
