@@ -1,0 +1,96 @@
+// Puts the words of an offer in every order, whether or not that makes sense, and judges each line
+// by the rules about wording in README.md. phrasing.tests has the lines whose meaning is known.
+import random
+import ./command
+import ./deal { Deal, Terms }
+import ./fixtures { offer, sample }
+import ./narration
+
+// A word or two of each kind, and then the rest.
+const some_words: [Str] = [
+  "80", "no", ",", "-", "with", "drop", "the", "it", "b", "deliver", "pay", "lamp", "tonight",
+  "later", "cash", "+saturday",
+]
+
+const other_words: [Str] = [
+  "$90", "!", "?", "add", "plus", "throw", "+", "without", "minus", "a", "in", "and", "for",
+  "offer", "please", "desk", "teapot", "saturday", "carry", "half", "+owl", "-owl", "-tonight",
+  "+half",
+]
+
+const quote = offer(150, [:second_extra, :third_extra, :half])
+const suggestion = offer(160, [:teapot, :tonight])
+
+type Outcome = read_as(Deal) | refused(Text)
+
+fn outcome_of(line: Str) -> Outcome {
+  order = command.parse(line, sample.stall, quote, suggestion) catch mistake {
+    return :refused(narration.mistake(sample.stall, mistake))
+  }
+
+  :play(:offer(asked)) | :check(asked) = order else panic("it's an offer or a check")
+  :read_as(asked)
+}
+
+fn is_pause(word: Str) -> Bool { word is "," | "!" | "?" | "-" }
+
+fn names_a_thing(word: Str) -> Bool {
+  word is "carry" | "cash" or sample.stall.feature_named(word) is not none
+}
+
+fn is_left_out(word: Str, terms: Terms) -> Bool {
+  sample.stall.feature_named(word) is some(feature) and not terms.includes(feature)
+}
+
+// A line that breaks a rule is refused, and no other line gets that rule's answer.
+fn Outcome.fits(self, is_kept: Bool, answer: Str) -> Bool {
+  if is_kept { self != :refused(answer) } else { self is :refused(_) }
+}
+
+// Whatever a "no" might be turning down, the player doesn't end up with it.
+fn heeds_each_no(words: [Str], outcome: Outcome) -> Bool {
+  var is_kept = true
+  for at, word in words {
+    if word != "no" { continue }
+    next = words.get(at + 1) else ""
+    if is_pause(next) and words[..at].all(each => each == "no" or is_pause(each)) { continue }
+    if outcome is :read_as(asked) and not is_left_out(next, asked.terms) { return false }
+    is_kept = is_kept and names_a_thing(next)
+  }
+
+  outcome.fits(is_kept, "She can't tell what you're turning down. Say only what you're offering.")
+}
+
+// Returns whether the line was understood.
+fn judge(words: [Str]) -> Bool {
+  if words.all(word => word is "," | "!" | "?") { return true }  // That's a look.
+  line = words.join(" ")
+  outcome = outcome_of(line)
+  is_right = heeds_each_no(words, outcome) and outcome_of("check {line}") == outcome
+  if not is_right { panic("{line} was {outcome}") }
+  outcome is :read_as(_)
+}
+
+fn judge_all(choices: [Str], size: Int) {
+  for number in 0..choices.size.pow(size) {
+    _ = judge(List.filled_by(size, at => choices[number / choices.size.pow(at) % choices.size]))
+  }
+}
+
+test "every short line keeps the rules about wording" {
+  set_time_limit(120s)
+  for size in 1..=3 { judge_all(some_words + other_words, size) }
+  judge_all(some_words, 4)
+}
+
+// Words drawn at random are nearly always refused, so a word only stays if the line still reads.
+test "long lines keep the rules about wording" (seed: u64) {
+  var rng = random.new(seed), words: List<Str> = ["80"]
+  choices = some_words + other_words
+  for _ in 0..100 {
+    var longer = copy words
+    at = rng.below(words.size + 1)
+    for _ in 0..=rng.below(3) { longer.insert(at, choices[rng.below(choices.size)]) }
+    if judge(longer) { words = longer }
+  }
+}
