@@ -21,6 +21,7 @@
 11. My purse and credit never go below $0, and fall by exactly the deals that I struck.
 12. `back` costs neither of us any patience, and tells her nothing.
 13. `accept` takes exactly the A that was last printed.
+14. A line that breaks one of README.md's rules about wording costs nothing, and she never hears it.
 
 ## Other rules that a player would notice
 - You're always the buyer, for one bargain in each run, or up to three with `--day`. Only a day has a
@@ -72,7 +73,9 @@
   value. She then does at 85% of quiet markets and 25% of packed ones, and splits the difference.
 - An amount straight after a word that adds or drops, as in `drop 10`, is refused at no cost.
 - An offer with no price has to ask for something more than the A or B that it starts from.
-- `no teapot` drops the teapot, but `no, teapot` only turns her down, and asks for it.
+- `no teapot` drops the teapot, but an opening `no, teapot` only turns her down, and asks for it.
+- A `no` opens an offer only if nothing but `check`, pauses, dashes and other such `no`s comes before
+  it. So `offer no, 90` is refused. So is a `no` before a sign, as in `no -teapot`.
 - `without` and `no` cover a list of goods, as in `without the lamp, owl`. A price, `with`, `for`, or
   a way to deliver or to pay ends the list.
 - Where a thing could be either asked for or dropped, as in `without tonight and later` or

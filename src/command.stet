@@ -16,6 +16,7 @@ pub type Mistake =
   | no_subject
   | unclear(Feature)  // The line could be asking for it or dropping it.
   | contradiction(Feature)
+  | stray_no
 
 // An offer names only what it changes in the merchant's quote, or in her suggestion if it has a
 // "b".
@@ -72,17 +73,23 @@ type Sense =
   | adding
   | dropping
   | maybe_dropping
-  | after_no     // It drops the very next word, and only turns her down if a pause comes first.
-  | past_no      // Neither came next, as in "no the teapot".
+  | after_no     // It drops the very next word, or it opens the offer and a pause follows.
   | after_goods  // Of a list of goods to drop, which a way to deliver or to pay would end.
   | mid_list     // Here a way to deliver or to pay could end the list or belong to it.
+
+// What's wrong if this link comes before the thing that an earlier one needs. The end of the line
+// counts as a pause.
+table left_hanging(sense: Sense, link: Link, is_opening: Bool) -> Mistake? {
+  :after_no | :pause or :dash | true => none
+  :after_no | _               | _    => :stray_no
+  _         | _               | _    => none
+}
 
 table sense_after(sense: Sense, link: Link) -> Sense {
   _                         | :adds           => :adding
   _                         | :drops          => :dropping
   _                         | :no             => :after_no
   :after_no                 | :pause or :dash => :plain
-  :after_no                 | _               => :past_no
   _                         | :dash           => :maybe_dropping
   :dropping                 | :pronoun        => :maybe_dropping  // "Drop it tonight."
   :after_goods or :mid_list | :ends_list      => :plain
@@ -92,12 +99,12 @@ table sense_after(sense: Sense, link: Link) -> Sense {
 
 // Returns none where the words could mean either, since a wrong guess could end in a deal.
 table asks_for(sense: Sense, is_good: Bool) -> Bool? {
-  :plain or :adding           | _     => true
-  :dropping or :after_no      | _     => false
-  :after_goods or :mid_list   | true  => false
-  :after_goods                | false => true
-  :mid_list                   | false => none
-  :maybe_dropping or :past_no | _     => none
+  :plain or :adding         | _     => true
+  :dropping or :after_no    | _     => false
+  :after_goods or :mid_list | true  => false
+  :after_goods              | false => true
+  :mid_list                 | false => none
+  :maybe_dropping           | _     => none
 }
 
 // Something that the line asks for or drops.
@@ -105,11 +112,14 @@ data Wish { feature: Feature, is_wanted: Bool }
 
 fn parse_offer(words: [Str], stall: Stall, base: Deal) -> Deal {
   var wishes = List<Wish>(), price: Price? = none, sense = Sense.plain
-  for word in words {
+  start = words.find_where(word => word is not "no" | "," | "-") else words.size
+  for at, word in words {
     if link_of(word) is some(link) {
+      if left_hanging(sense, link, is_opening: at < start) is some(mistake) { fail mistake }
       sense = sense_after(sense, link)
     } else if word[0] is '$' | '0'..='9' {
       if price is not none { fail Mistake.two_prices }
+      if sense is :after_no { fail Mistake.stray_no }
       if sense is :adding | :dropping | :maybe_dropping { fail Mistake.relative_price }
       price = parse_price(word) else fail Mistake.bad_price
       sense = :plain
@@ -118,6 +128,7 @@ fn parse_offer(words: [Str], stall: Stall, base: Deal) -> Deal {
     }
   }
 
+  if left_hanging(sense, :pause, is_opening: false) is some(mistake) { fail mistake }
   terms = granting(wishes, base.terms)
 
   // Otherwise "without the lamp" would offer her full price for less, and she'd snap it up.
@@ -138,6 +149,7 @@ fn add_wishes(edit wishes: List<Wish>, word: Str, sense: Sense, stall: Stall) ->
   is_signed = word[0] is '+' | '-'
   name = if is_signed { word[1..] } else { word }
   feature = stall.feature_named(name) else fail Mistake.unknown_word(word)
+  if is_signed and sense is :after_no { fail Mistake.stray_no }
   is_good = stall.good(feature) is not none
   is_wanted = if is_signed {
     word[0] == '+'

@@ -23,15 +23,22 @@ test "\"without\" covers the goods after it, and delivery only if that comes fir
     == offers(150, [:teapot, :saturday, :half])
 }
 
-test "a price ends a \"no\" or a \"without\"" {
+test "a price can follow an opening \"no\", and ends a \"without\"" {
   expect typed("no, 80 and the lamp") == typed("80")
-  expect typed(each("no, 80 tonight", "no 80 tonight", "no pay 80 tonight")) == typed("80 tonight")
+  expect typed(each("no, 80 tonight", "no, no, 80 tonight", "no - pay 80 tonight"))
+    == typed("80 tonight")
+  expect typed(
+    each("no 80 tonight", "no pay 80 tonight", "no no, 80", "offer no, 80")
+  ) fails :stray_no
   expect typed("without the lamp, 80 and the teapot") == typed("80 -lamp +teapot")
 }
 
 test "a \"no\" only drops the very next word" {
   expect typed(each("no, the lamp for 80", "no! lamp 80", "no - saturday for 80")) == typed("80")
-  expect typed(each("no the lamp for 80", "80 - lamp")) fails :unclear(:second_extra)
+  expect typed(
+    each("no the lamp for 80", "80 no +lamp", "no -lamp 80", "no the cash 80", "no")
+  ) fails :stray_no
+  expect typed("80 - lamp") fails :unclear(:second_extra)
   expect typed(each("no, accept", "no deal", "no, deal")) fails :unknown_word(_)
 }
 
@@ -74,7 +81,7 @@ test "\"b\" starts from her suggestion, if she has made one" {
 test "a line that might mean something else is refused" {
   expect typed(each("80.50", "$", "8o", "1000001", "99999999999999999999999")) fails :bad_price
   expect typed(each("80 90", "1,000")) fails :two_prices
-  expect typed(each("offer", "no", "-", "check")) fails :needs_price
+  expect typed(each("offer", "no!", "-", "check")) fails :needs_price
   expect typed(each("without the lamp", "throw in the lamp", "carry", "cash")) fails :needs_price
   expect typed("80 without the desk") fails :needs_piece
   expect typed(each("-5", "+5", "accept 80", "80 teapott", "no cash", "é")) fails :unknown_word(_)

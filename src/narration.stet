@@ -284,6 +284,7 @@ pub fn mistake(stall: Stall, what: Mistake) -> Text {
     :unclear(feature) =>
       "Do you mean \"with {stall.name(feature)}\" or \"without {stall.name(feature)}\"?"
     :contradiction(feature) => "That says two things about {subject(stall, feature)}. Pick one."
+    :stray_no => "She can't tell what you're turning down. Say only what you're offering."
     :needs_piece => "The {stall.name(:piece)} is what you came for, so it stays in the deal."
   }
 }

@@ -38,7 +38,7 @@ fn Phrase.is_bare_good(self) -> Bool { self is :teapot | :the_lamp }
 // The last word of each of these could be either asked for or dropped.
 fn Phrase.has_two_readings(self) -> Bool { self is :drop_round | :drop_terms | :drop_mixed }
 
-// Ways to begin a line or to join two phrases, which say nothing about the deal.
+// Ways to begin a line or to join two phrases. None is meant to say anything about the deal.
 const starts: [Str] = ["", "offer ", "no, ", "No! ", "no , ", "no? ", "no - ", "no, no, "]
 const joints: [Str] = [" ", ", ", " and ", " - ", ", no, "]
 
@@ -89,7 +89,8 @@ test "any two things are read as meant, and only refused if they're unclear" {
           and not (first.runs_on and second == :bare_later)
           and joint != " - "  // It could be a minus sign.
         line = "80 {first.text}{joint}{second.text}"
-        expect is_understood(line, [:price, first, second]) or not is_clear
+        is_read = is_understood(line, [:price, first, second])
+        expect if joint == ", no, " { not is_read } else { is_read or not is_clear }
       }
     }
   }

@@ -37,6 +37,7 @@ table Idle   | text: Str         | answer: Str {
   no_price   | "carry"           | "Name a price"
   unclear    | "70 - teapot"     | "Do you mean"
   both_ways  | "70 half cash"    | "That says two things"
+  stray_no   | "70? no!"         | "She can't tell what"
   no_subject | "ask"             | "Ask about one thing"
 }
 

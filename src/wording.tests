@@ -71,16 +71,24 @@ fn judge(words: [Str]) -> Bool {
   outcome is :read_as(_)
 }
 
-fn judge_all(choices: [Str], size: Int) {
+// Judges every line of this many words, and returns how many were understood.
+fn judge_all(choices: [Str], size: Int) -> Int {
+  var understood = 0
   for number in 0..choices.size.pow(size) {
-    _ = judge(List.filled_by(size, at => choices[number / choices.size.pow(at) % choices.size]))
+    words = List.filled_by(size, at => choices[number / choices.size.pow(at) % choices.size])
+    if judge(words) { understood += 1 }
   }
+
+  understood
 }
 
 test "every short line keeps the rules about wording" {
   set_time_limit(120s)
-  for size in 1..=3 { judge_all(some_words + other_words, size) }
-  judge_all(some_words, 4)
+  for size in 1..=3 {
+    expect judge_all(some_words + other_words, size) >= 10.pow(size) / 2
+  }
+
+  expect judge_all(some_words, 4) >= 5000
 }
 
 // Words drawn at random are nearly always refused, so a word only stays if the line still reads.
