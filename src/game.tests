@@ -458,3 +458,20 @@ test "turning down B or cash doesn't offer it" {
   _ = game.respond("150")
   expect game.bargain.ending == :struck(offer(150, [:later]))
 }
+
+const nothing_named = "Name the thing that you want to add or drop."
+
+test "asking her to add or drop \"it\" doesn't strike a deal that ignores the request" {
+  var game = after(1, ["75 with portrait tonight", "90", "105"])
+  for line in ["116 and throw it in", "116, the portrait, drop it", "check 130 add it"] {
+    game.expect_refusal(line, nothing_named)
+  }
+
+  _ = game.respond("116 and throw the clock in")
+  expect game.bargain.ending == :struck(offer(116, [:second_extra, :fourth_extra, :tonight]))
+}
+
+test "doing without B doesn't offer for B" {
+  var game = after(23, ["75 later", "85"])
+  game.expect_refusal("150 without b", nothing_named)
+}
