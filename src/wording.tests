@@ -34,12 +34,20 @@ fn outcome_of(line: Str) -> Outcome {
 
 fn is_pause(word: Str) -> Bool { word is "," | "!" | "?" | "-" }
 
+fn is_signed(word: Str) -> Bool { word.size > 1 and word[0] is '+' | '-' }
+
+fn unsigned(word: Str) -> Str {
+  if is_signed(word) { word[1..] } else { word }
+}
+
 fn names_a_thing(word: Str) -> Bool {
   word is "carry" | "cash" or sample.stall.feature_named(word) is not none
 }
 
-fn is_left_out(word: Str, terms: Terms) -> Bool {
-  sample.stall.feature_named(word) is some(feature) and not terms.includes(feature)
+fn is_in(word: Str, terms: Terms) -> Bool {
+  sample.stall.goods_in(terms).has(word)
+    or word == terms.delivery.name
+    or word == terms.payment.name
 }
 
 // A line that breaks a rule is refused, and no other line gets that rule's answer.
@@ -54,11 +62,30 @@ fn heeds_each_no(words: [Str], outcome: Outcome) -> Bool {
     if word != "no" { continue }
     next = words.get(at + 1) else ""
     if is_pause(next) and words[..at].all(each => each == "no" or is_pause(each)) { continue }
-    if outcome is :read_as(asked) and not is_left_out(next, asked.terms) { return false }
+    if outcome is :read_as(asked) and is_in(next, asked.terms) { return false }
     is_kept = is_kept and names_a_thing(next)
   }
 
   outcome.fits(is_kept, "She can't tell what you're turning down. Say only what you're offering.")
+}
+
+// Each word that adds or drops has a thing to act on, which ends up in the deal or out of it.
+fn heeds_each_change(words: [Str], outcome: Outcome) -> Bool {
+  var is_kept = true
+  for at, word in words {
+    adds = word is "with" | "add" | "plus" | "throw" | "+"
+    if not adds and word is not "without" | "drop" | "minus" { continue }
+    var end = at + 1
+    while words.get(end) is some("the" | "a" | "in" | "no") { end += 1 }
+    thing = words.get(end) else ""
+    is_kept = is_kept and names_a_thing(unsigned(thing))
+    is_wanted = if is_signed(thing) { thing[0] == '+' } else { adds and words[end - 1] != "no" }
+    if outcome is :read_as(asked) and is_in(unsigned(thing), asked.terms) != is_wanted {
+      return false
+    }
+  }
+
+  outcome.fits(is_kept, "Name the thing that you want to add or drop.")
 }
 
 // Returns whether the line was understood.
@@ -66,7 +93,9 @@ fn judge(words: [Str]) -> Bool {
   if words.all(word => word is "," | "!" | "?") { return true }  // That's a look.
   line = words.join(" ")
   outcome = outcome_of(line)
-  is_right = heeds_each_no(words, outcome) and outcome_of("check {line}") == outcome
+  is_right = heeds_each_no(words, outcome)
+    and heeds_each_change(words, outcome)
+    and outcome_of("check {line}") == outcome
   if not is_right { panic("{line} was {outcome}") }
   outcome is :read_as(_)
 }
