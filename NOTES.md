@@ -76,6 +76,8 @@
 - `no teapot` drops the teapot, but an opening `no, teapot` only turns her down, and asks for it.
 - A `no` opens an offer only if nothing but `check`, pauses, dashes and other such `no`s comes before
   it. So `offer no, 90` is refused. So is a `no` before a sign, as in `no -teapot`.
+- A word that adds or drops can't be parted from its thing by a pause, as in `with, teapot`. The thing
+  may have a sign, and then the sign decides, so `with -teapot` drops it and `without +teapot` asks for it.
 - `without` and `no` cover a list of goods, as in `without the lamp, owl`. A price, `with`, `for`, or
   a way to deliver or to pay ends the list.
 - Where a thing could be either asked for or dropped, as in `without tonight and later` or

@@ -17,6 +17,7 @@ pub type Mistake =
   | unclear(Feature)  // The line could be asking for it or dropping it.
   | contradiction(Feature)
   | stray_no
+  | nothing_named
 
 // An offer names only what it changes in the merchant's quote, or in her suggestion if it has a
 // "b".
@@ -51,7 +52,7 @@ fn parse_subject(words: [Str], stall: Stall) -> Feature {
 }
 
 // The words that let an offer be written as it would be said.
-type Link = adds | drops | no | dash | pause | also | ends_list | pronoun | filler
+type Link = adds | drops | no | dash | pause | also | ends_list | leads_in | filler
 
 table link_of(word: Str) -> Link? {
   "with" or "add" or "plus" or "throw" or "+" => :adds
@@ -61,9 +62,8 @@ table link_of(word: Str) -> Link? {
   ","                                         => :pause
   "and"                                       => :also
   "for" or "pay" or "deliver"                 => :ends_list
-  "it"                                        => :pronoun
-  "offer" or "please"                         => :filler
-  "the" or "a" or "b" or "in"                 => :filler
+  "the" or "a" or "in"                        => :leads_in
+  "b" or "it" or "offer" or "please"          => :filler
   else                                        => none
 }
 
@@ -80,9 +80,11 @@ type Sense =
 // What's wrong if this link comes before the thing that an earlier one needs. The end of the line
 // counts as a pause.
 table left_hanging(sense: Sense, link: Link, is_opening: Bool) -> Mistake? {
-  :after_no | :pause or :dash | true => none
-  :after_no | _               | _    => :stray_no
-  _         | _               | _    => none
+  :after_no            | :pause or :dash  | true => none
+  :after_no            | _                | _    => :stray_no
+  :adding or :dropping | :leads_in or :no | _    => none
+  :adding or :dropping | _                | _    => :nothing_named
+  _                    | _                | _    => none
 }
 
 table sense_after(sense: Sense, link: Link) -> Sense {
@@ -91,7 +93,6 @@ table sense_after(sense: Sense, link: Link) -> Sense {
   _                         | :no             => :after_no
   :after_no                 | :pause or :dash => :plain
   _                         | :dash           => :maybe_dropping
-  :dropping                 | :pronoun        => :maybe_dropping  // "Drop it tonight."
   :after_goods or :mid_list | :ends_list      => :plain
   :after_goods              | :also           => :mid_list
   _                         | _               => sense

@@ -42,6 +42,23 @@ test "a \"no\" only drops the very next word" {
   expect typed(each("no, accept", "no deal", "no, deal")) fails :unknown_word(_)
 }
 
+test "a word that adds or drops needs its thing, with only a few small words between" {
+  expect typed(each("80 with no lamp", "80 minus the lamp", "80 with -lamp")) == typed("80 -lamp")
+  expect typed(each("80 + a teapot", "80 throw in a teapot", "80 add +teapot"))
+    == typed("80 teapot")
+  expect typed("80 with cash") == typed("80 cash")
+  expect typed(
+    each(
+      "80 with",
+      "80 with a",
+      "80 with, teapot",
+      "80 plus please teapot",
+      "throw it in",
+      "80 drop it tonight",
+    )
+  ) fails :nothing_named
+}
+
 test "a list of things to drop ends at something that's asked for" {
   expect typed("80 without the lamp, tonight and the owl") == typed("80 -lamp +tonight")
   expect typed("80 without the lamp, carry, owl") == typed("80 -lamp -saturday")

@@ -285,6 +285,7 @@ pub fn mistake(stall: Stall, what: Mistake) -> Text {
       "Do you mean \"with {stall.name(feature)}\" or \"without {stall.name(feature)}\"?"
     :contradiction(feature) => "That says two things about {subject(stall, feature)}. Pick one."
     :stray_no => "She can't tell what you're turning down. Say only what you're offering."
+    :nothing_named => "Name the thing that you want to add or drop."
     :needs_piece => "The {stall.name(:piece)} is what you came for, so it stays in the deal."
   }
 }

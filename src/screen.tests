@@ -38,6 +38,7 @@ table Idle   | text: Str         | answer: Str {
   unclear    | "70 - teapot"     | "Do you mean"
   both_ways  | "70 half cash"    | "That says two things"
   stray_no   | "70? no!"         | "She can't tell what"
+  unnamed    | "70 and add it"   | "Name the thing"
   no_subject | "ask"             | "Ask about one thing"
 }
 
