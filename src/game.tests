@@ -475,3 +475,30 @@ test "doing without B doesn't offer for B" {
   var game = after(23, ["75 later", "85"])
   game.expect_refusal("150 without b", nothing_named)
 }
+
+const needs_time = "Say when to deliver it: saturday or tonight."
+
+const paying_by_time =
+  "Pay cash, half or later. If you mean delivery, say \"deliver\" before the time."
+
+test "asking for delivery doesn't strike a deal without it" {
+  var game = Game(Market(1))
+  for line in ["76 and deliver it", "76 deliver", "76, deliver it please"] {
+    game.expect_refusal(line, needs_time)
+  }
+
+  expect game.respond("76 and deliver it tonight").contains("A: $117 for trunk, tonight, cash")
+}
+
+test "a time to pay isn't taken for a time to deliver, nor the other way round" {
+  var game = after(1, ["75 with portrait tonight"])
+  for line in ["130 pay saturday", "pay 130 saturday", "130 pay half saturday"] {
+    game.expect_refusal(line, paying_by_time)
+  }
+
+  game.expect_refusal("130 deliver later", needs_time)
+  expect game.respond("check 130 pay half, deliver saturday")
+    == "  $130 for trunk + portrait, saturday, half (you +$18)\n"
+  _ = game.respond("130")
+  expect game.bargain.ending == :struck(offer(130, [:fourth_extra, :tonight]))
+}
