@@ -44,6 +44,14 @@ fn names_a_thing(word: Str) -> Bool {
   word is "carry" | "cash" or sample.stall.feature_named(word) is not none
 }
 
+fn names_a_way(word: Str) -> Bool {
+  unsigned(word) is "carry" | "saturday" | "tonight" | "cash" | "half" | "later"
+}
+
+fn asks_for_delivery(word: Str, terms: Terms) -> Bool {
+  terms.delivery != :carry and unsigned(word) == terms.delivery.name
+}
+
 fn is_in(word: Str, terms: Terms) -> Bool {
   sample.stall.goods_in(terms).has(word)
     or word == terms.delivery.name
@@ -88,6 +96,36 @@ fn heeds_each_change(words: [Str], outcome: Outcome) -> Bool {
   outcome.fits(is_kept, "Name the thing that you want to add or drop.")
 }
 
+// With "for" in place of "deliver" and "pay", a line shows what it asks for. It has to be read just
+// the same if it keeps the rules for those two words.
+fn heeds_each_verb(words: [Str], outcome: Outcome) -> Bool {
+  plain = words.map(word => if word is "deliver" | "pay" { "for" } else { word })
+  :read_as(asked) = outcome_of(plain.join(" ")) else return outcome is :refused(_)
+  var answers = List<Text>()
+  for at, word in words {
+    rest = words[at + 1..]
+    if word == "deliver"
+        and not (rest.first_where(each => names_a_way(each)) is some(way)
+          and asks_for_delivery(way, asked.terms)) {
+      answers.push("Say when to deliver it: saturday or tonight.")
+    }
+
+    if word == "pay"
+        and rest[..rest.find("deliver") else rest.size].any(
+          each => asks_for_delivery(each, asked.terms)
+        ) {
+      answers.push(
+        "Pay cash, half or later. If you mean delivery, say \"deliver\" before the time."
+      )
+    }
+  }
+
+  match outcome {
+    :read_as(same) => answers.is_empty() and same == asked
+    :refused(answer) => answers.has(answer)
+  }
+}
+
 // Returns whether the line was understood.
 fn judge(words: [Str]) -> Bool {
   if words.all(word => word is "," | "!" | "?") { return true }  // That's a look.
@@ -95,6 +133,7 @@ fn judge(words: [Str]) -> Bool {
   outcome = outcome_of(line)
   is_right = heeds_each_no(words, outcome)
     and heeds_each_change(words, outcome)
+    and heeds_each_verb(words, outcome)
     and outcome_of("check {line}") == outcome
   if not is_right { panic("{line} was {outcome}") }
   outcome is :read_as(_)
