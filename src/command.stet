@@ -18,6 +18,8 @@ pub type Mistake =
   | contradiction(Feature)
   | stray_no
   | nothing_named
+  | needs_time
+  | time_after_pay
 
 // An offer names only what it changes in the merchant's quote, or in her suggestion if it has a
 // "b".
@@ -52,7 +54,7 @@ fn parse_subject(words: [Str], stall: Stall) -> Feature {
 }
 
 // The words that let an offer be written as it would be said.
-type Link = adds | drops | no | dash | pause | also | ends_list | leads_in | filler
+type Link = adds | drops | no | dash | pause | also | ends_list | deliver | pay | leads_in | filler
 
 table link_of(word: Str) -> Link? {
   "with" or "add" or "plus" or "throw" or "+" => :adds
@@ -61,7 +63,9 @@ table link_of(word: Str) -> Link? {
   "-"                                         => :dash
   ","                                         => :pause
   "and"                                       => :also
-  "for" or "pay" or "deliver"                 => :ends_list
+  "for"                                       => :ends_list
+  "deliver"                                   => :deliver
+  "pay"                                       => :pay
   "the" or "a" or "in"                        => :leads_in
   "b" or "it" or "offer" or "please"          => :filler
   else                                        => none
@@ -88,14 +92,14 @@ table left_hanging(sense: Sense, link: Link, is_opening: Bool) -> Mistake? {
 }
 
 table sense_after(sense: Sense, link: Link) -> Sense {
-  _                         | :adds           => :adding
-  _                         | :drops          => :dropping
-  _                         | :no             => :after_no
-  :after_no                 | :pause or :dash => :plain
-  _                         | :dash           => :maybe_dropping
-  :after_goods or :mid_list | :ends_list      => :plain
-  :after_goods              | :also           => :mid_list
-  _                         | _               => sense
+  _                         | :adds                          => :adding
+  _                         | :drops                         => :dropping
+  _                         | :no                            => :after_no
+  :after_no                 | :pause or :dash                => :plain
+  _                         | :dash                          => :maybe_dropping
+  :after_goods or :mid_list | :ends_list or :deliver or :pay => :plain
+  :after_goods              | :also                          => :mid_list
+  _                         | _                              => sense
 }
 
 // Returns none where the words could mean either, since a wrong guess could end in a deal.
@@ -111,13 +115,30 @@ table asks_for(sense: Sense, is_good: Bool) -> Bool? {
 // Something that the line asks for or drops.
 data Wish { feature: Feature, is_wanted: Bool }
 
+// What "deliver" and "pay" demand of the words after them.
+type Verbs { awaits_time: Bool = false, is_paying: Bool = false }
+
+fn Verbs.note(edit self, link: Link) {
+  if link == :deliver { self = Verbs { awaits_time: true } }
+  if link == :pay { @is_paying = true }
+}
+
+fn Verbs.admit(edit self, wish: Wish) {
+  if wish.feature.topic is not :delivery | :payment { return }
+  is_time = wish.is_wanted and wish.feature.topic == :delivery
+  if @awaits_time and not is_time { fail Mistake.needs_time }
+  if @is_paying and is_time { fail Mistake.time_after_pay }
+  @awaits_time = false
+}
+
 fn parse_offer(words: [Str], stall: Stall, base: Deal) -> Deal {
-  var wishes = List<Wish>(), price: Price? = none, sense = Sense.plain
+  var wishes = List<Wish>(), price: Price? = none, sense = Sense.plain, verbs = Verbs {}
   start = words.find_where(word => word is not "no" | "," | "-") else words.size
   for at, word in words {
     if link_of(word) is some(link) {
       if left_hanging(sense, link, is_opening: at < start) is some(mistake) { fail mistake }
       sense = sense_after(sense, link)
+      verbs.note(link)
     } else if word[0] is '$' | '0'..='9' {
       if price is not none { fail Mistake.two_prices }
       if sense is :after_no { fail Mistake.stray_no }
@@ -126,10 +147,12 @@ fn parse_offer(words: [Str], stall: Stall, base: Deal) -> Deal {
       sense = :plain
     } else {
       sense = add_wishes(edit wishes, word, sense, stall)
+      verbs.admit(wishes[wishes.size - 1])
     }
   }
 
   if left_hanging(sense, :pause, is_opening: false) is some(mistake) { fail mistake }
+  if verbs.awaits_time { fail Mistake.needs_time }
   terms = granting(wishes, base.terms)
 
   // Otherwise "without the lamp" would offer her full price for less, and she'd snap it up.

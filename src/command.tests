@@ -25,7 +25,7 @@ test "\"without\" covers the goods after it, and delivery only if that comes fir
 
 test "a price can follow an opening \"no\", and ends a \"without\"" {
   expect typed("no, 80 and the lamp") == typed("80")
-  expect typed(each("no, 80 tonight", "no, no, 80 tonight", "no - pay 80 tonight"))
+  expect typed(each("no, 80 tonight", "no, no, 80 tonight", "no - offer 80 tonight"))
     == typed("80 tonight")
   expect typed(
     each("no 80 tonight", "no pay 80 tonight", "no no, 80", "offer no, 80")
@@ -71,6 +71,23 @@ test "delivery or payment is queried where it might be part of such a list" {
     :half
   )
   expect typed("80 without saturday and without half") == typed("80 carry cash")
+}
+
+test "\"deliver\" needs a time, which \"pay\" can't have" {
+  expect typed(each("80 deliver the lamp tonight, pay later", "pay 80 later, deliver +tonight"))
+    == typed("80 tonight later")
+  expect typed(each("pay 80, no saturday", "pay 80 and carry it")) == typed("80 carry")
+  expect typed(
+    each(
+      "80 tonight, deliver it",
+      "80 deliver no saturday",
+      "80 deliver cash tonight",
+      "deliver it",
+    )
+  ) fails :needs_time
+  expect typed(
+    each("no - pay 80 tonight", "80 deliver, pay tonight", "80 pay later +saturday")
+  ) fails :time_after_pay
 }
 
 test "the other commands" {

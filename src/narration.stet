@@ -286,6 +286,9 @@ pub fn mistake(stall: Stall, what: Mistake) -> Text {
     :contradiction(feature) => "That says two things about {subject(stall, feature)}. Pick one."
     :stray_no => "She can't tell what you're turning down. Say only what you're offering."
     :nothing_named => "Name the thing that you want to add or drop."
+    :needs_time => "Say when to deliver it: saturday or tonight."
+    :time_after_pay =>
+      "Pay cash, half or later. If you mean delivery, say \"deliver\" before the time."
     :needs_piece => "The {stall.name(:piece)} is what you came for, so it stays in the deal."
   }
 }

@@ -87,7 +87,8 @@ test "any two things are read as meant, and only refused if they're unclear" {
         is_clear = meaning([first, second]) is not none
           and not (first.has_two_readings() or second.has_two_readings())
           and not (first.runs_on and second == :bare_later)
-          and joint != " - "  // It could be a minus sign.
+          and not (first is :later | :half and second == :saturday)  // It needs a "deliver".
+          and joint != " - "                                         // It could be a minus sign.
         line = "80 {first.text}{joint}{second.text}"
         is_read = is_understood(line, [:price, first, second])
         expect if joint == ", no, " { not is_read } else { is_read or not is_clear }

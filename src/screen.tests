@@ -39,6 +39,8 @@ table Idle   | text: Str         | answer: Str {
   both_ways  | "70 half cash"    | "That says two things"
   stray_no   | "70? no!"         | "She can't tell what"
   unnamed    | "70 and add it"   | "Name the thing"
+  no_time    | "70 deliver it"   | "Say when to deliver"
+  pay_time   | "70 pay tonight"  | "Pay cash, half"
   no_subject | "ask"             | "Ask about one thing"
 }
 
