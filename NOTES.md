@@ -1,8 +1,10 @@
 # Notes
 
 ## Open questions about the spec
-- **What's "her price" for terms that `back` returns to, if she has since asked less for more?** Taken
-  as that lower price, because of rule 9, although she never named it for exactly those terms.
+- **Should more lines be refused?** Some keep the rules about wording and can still strike a deal that
+  wasn't meant, against rule 6. `136?` and `no! 136?` offer $136, `150 - b` starts from B, and
+  `130 saturday` changes the delivery even if it was meant as the day to pay. They're played, since the
+  owner asked for every other line to be read as before.
 
 ## Rules that must always hold
 1. The merchant never accepts a deal that's worse for her than walking away, and never offers one.
@@ -43,6 +45,8 @@
   `back` does, isn't quoting them.
 - Each set of terms comes up once, and those now in B are skipped. After the oldest, A comes round to
   where it began. With no other terms to step to, you're only told "There's nothing to go back to."
+- For terms that `back` returns to, her price is the least that she has asked for those or for more,
+  even if she never named it for exactly those.
 - The A that you went back to stays until her next counteroffer or call-back, and stepping then starts
   afresh. So it outlasts a question, and an offer that's held back, refused or turned away.
 - `back` works until the bargain ends, and in a day it includes terms that you can't pay for. For a
@@ -54,7 +58,8 @@
 - An offer under half of the tags, or under 70% of her own value, is an insult. It costs double
   patience, makes her greedier and teaches her nothing.
 - Repeating terms for less than $3 more also costs double patience. So does repeating the terms of her
-  last counteroffer without closing an eighth of the gap.
+  last counteroffer without closing an eighth of the gap. An insult doesn't count as an earlier offer
+  for either.
 - She comes down faster when you do, and usually takes a little less than she asks.
 - She expects a buyer to open at 65% of the worth and to ask for what they want. One who doesn't can
   mislead her, and that's part of the game.
@@ -85,9 +90,11 @@
 - A line that says two things about one good, about delivery or about payment, as `half in cash`
   does, is refused at no cost.
 - A move that would lose you money has to be typed twice running. Any line in between starts the
-  count again, even one that isn't understood. The repeat may be in other words.
+  count again, even one that isn't understood. The repeat may be in other words, but has to be the same
+  kind of move. An offer doesn't confirm an `accept`, nor an `accept` an offer.
 - So does an offer under half the tags, while you can haggle. Exactly half is played at once. If it
   would lose you money too, you get only that warning, and one repeat is enough.
+- Neither an offer above her price nor an insult by her private value earns a warning for that alone.
 - The end of the input counts as `quit`, and the values are still revealed.
 - Up to three missed deals are shown: the best, and then the two nearest to the final terms. Each is
   priced to share its extra gain evenly.
@@ -97,6 +104,7 @@
   the largest number comes 0. It keeps its own merchant's values and both sides' patience.
 - The next stall opens as soon as a bargain ends, so it gets a row in the reckoning even if the input
   ends there. Only `quit` and the end of the input cut the day short.
+- The line after a bargain ends is played at the next stall, whatever it says.
 - Goods, delivery and payment keep the worth to you that they had when first shown. A good that you've
   bought is worth $0 at every later stall.
 - `cash` comes out of the $250 purse, and `later` out of the $150 credit. `half` takes half from each,

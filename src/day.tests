@@ -119,3 +119,23 @@ test "back keeps to this stall's terms, and includes those that can't be paid fo
     "You can't pay for that. Purse $125, credit $150.",
   ]
 }
+
+test "a line that breaks a rule about wording gets that answer, whatever the player can pay" {
+  var day = Day(23)
+  _ = day.typing(["75 later", "85"])
+  before = day
+  for line in ["no b, 150", "300? no!"] {
+    expect day.respond(line)
+      == "She can't tell what you're turning down. Say only what you're offering.\n"
+  }
+
+  expect day.respond("150 pay tonight").starts_with("Pay cash, half or later.")
+  expect day == before
+  expect day.respond("150").contains("Purse $250, credit $0.")
+}
+
+test "the line after a bargain ends is played at the next stall" {
+  var day = Day(1)
+  _ = day.typing(["75 with portrait tonight", "90", "walk", "107"])
+  expect day.respond("accept").contains("$115 for telescope, carry, cash\n  Missed")
+}

@@ -502,3 +502,34 @@ test "a time to pay isn't taken for a time to deliver, nor the other way round" 
   _ = game.respond("130")
   expect game.bargain.ending == :struck(offer(130, [:fourth_extra, :tonight]))
 }
+
+test "lines that keep the rules about wording are understood" {
+  var game = after(1, ["75 with portrait tonight"])
+  for (line, appraisal) in [
+    ("no, no, 130", "$130 for trunk + portrait, tonight, cash (you +$24)"),
+    ("no - 130", "$130 for trunk + portrait, tonight, cash (you +$24)"),
+    ("130 no portrait", "$130 for trunk, tonight, cash (you -$14)"),
+    ("130 with no portrait", "$130 for trunk, tonight, cash (you -$14)"),
+    ("no, b 150", "$150 for trunk + teapot + portrait, tonight, cash (you +$15)"),
+    ("130 for it", "$130 for trunk + portrait, tonight, cash (you +$24)"),
+    ("deliver the trunk saturday for 130", "$130 for trunk + portrait, saturday, cash (you +$8)"),
+    ("130 deliver tonight, pay later", "$130 for trunk + portrait, tonight, later (you +$44)"),
+  ] {
+    expect game.respond("check {line}") == "  {appraisal}\n"
+  }
+}
+
+test "only the same kind of move confirms one, and a refusal is a line in between" {
+  var game = Game(Market(1))
+  for line in ["accept", "80", "accept", "80"] { expect game.respond(line).contains(loss_warning) }
+  game.expect_refusal("80? no!", stray_no)
+  expect game.respond("80").contains(loss_warning)
+  _ = game.respond("$80 cash")
+  expect game.bargain.ending == :struck(offer(80))
+}
+
+test "an offer above her price is struck with no warning" {
+  var game = after(1, ["75 with portrait tonight"])
+  _ = game.respond("150")
+  expect game.bargain.ending == :struck(offer(150, [:fourth_extra, :tonight]))
+}

@@ -39,6 +39,10 @@ test "an insult hardens her, and tells her nothing" {
   expect after([offer(10)]).guess == after([]).guess
 }
 
+test "an insult isn't an earlier offer that a later one can repeat" {
+  expect answer_after([offer(49)], offer(50)) == :counters(:reasonable)
+}
+
 test "an eager buyer is noticed, and quoted more" {
   eager = after([offer(65), offer(105, [:tonight])])
   coy = after([offer(65), offer(89, [:tonight])])
