@@ -132,9 +132,67 @@ fn Verbs.admit(edit self, wish: Wish) {
 }
 
 fn parse_offer(words: [Str], stall: Stall, base: Deal) -> Deal {
+  // Nobody who says "deliver" ends up carrying it.
+  claim if succeeds and words.has("deliver") { result.terms.delivery != :carry }
+
+  // Nor does anyone get what they said "no" to, and only an opening "no" can name nothing.
+  claim if succeeds {
+    every at, word in words {
+      if word == "no" and not is_preamble(words, at) {
+        at + 1 < words.size
+          and stall.feature_named(words[at + 1]) is some(thing)
+          and not result.terms.includes(thing)
+      }
+    }
+  }
+
+  // A word that adds or drops always comes to its thing.
+  claim if succeeds {
+    every at in 0..=words.size {
+      if awaits_thing(words, at) { at < words.size and leads_to_thing(words[at], stall) }
+    }
+  }
+
+  // A time that's named after "pay" is never the delivery that's offered.
+  claim if succeeds {
+    every at, word in words {
+      if follows_pay(words, at)
+          and feature_in(word, stall) is some(time)
+          and time.topic == :delivery {
+        not result.terms.includes(time)
+      }
+    }
+  }
+
   var wishes = List<Wish>(), price: Price? = none, sense = Sense.plain, verbs = Verbs {}
   start = words.find_where(word => word is not "no" | "," | "-") else words.size
   for at, word in words {
+    invariant if words[..at].has("deliver") {
+      verbs.awaits_time or any wish in wishes { wish.is_wanted and wish.feature.topic == :delivery }
+    }
+
+    invariant if awaits_thing(words, at) { at > start and sense is :adding | :dropping | :after_no }
+    invariant every i in 0..at {
+      if awaits_thing(words, i) { leads_to_thing(words[i], stall) }
+    }
+
+    invariant if follows_pay(words, at) { verbs.is_paying }
+    invariant every i in 0..at {
+      if follows_pay(words, i)
+          and feature_in(words[i], stall) is some(time)
+          and time.topic == :delivery {
+        wishes.has(Wish { feature: time, is_wanted: false })
+      }
+    }
+
+    invariant if at > 0 and words[at - 1] == "no" { sense == :after_no }
+    invariant every i in 1..at {
+      if words[i - 1] == "no" and not is_preamble(words, i - 1) {
+        stall.feature_named(words[i]) is some(thing)
+          and wishes.has(Wish { feature: thing, is_wanted: false })
+      }
+    }
+
     if link_of(word) is some(link) {
       if left_hanging(sense, link, is_opening: at < start) is some(mistake) { fail mistake }
       sense = sense_after(sense, link)
@@ -188,6 +246,10 @@ fn add_wishes(edit wishes: List<Wish>, word: Str, sense: Sense, stall: Stall) ->
 
 // Fails if one wish undoes another, as in "half in cash".
 fn granting(wishes: [Wish], base: Terms) -> Terms {
+  claim if succeeds {
+    every wish in wishes { result.includes(wish.feature) == wish.is_wanted }
+  }
+
   var terms = base
   for wish in wishes { terms = terms.setting(wish.feature, wish.is_wanted) }
   for wish in wishes {
@@ -195,4 +257,36 @@ fn granting(wishes: [Wish], base: Terms) -> Terms {
   }
 
   terms
+}
+
+// The rest is for the claims of `parse_offer`, and goes by the words themselves and not by links.
+
+// Nothing but turning her down has been said so far, and a pause or a dash comes next.
+spec fn is_preamble(words: [Str], at: Int) -> Bool {
+  0 <= at < words.size - 1
+    and words[at + 1] is "," | "-"
+    and every i in 0..at { words[i] is "no" | "," | "-" }
+}
+
+// Only small words have come since one that adds or drops.
+spec fn awaits_thing(words: [Str], at: Int) -> Bool {
+  at <= words.size and any i in 0..at {
+    words[i] is "with" | "add" | "plus" | "throw" | "+" | "without" | "drop" | "minus"
+      and every j in i + 1..at { words[j] is "the" | "a" | "in" | "no" }
+  }
+}
+
+spec fn leads_to_thing(word: Str, stall: Stall) -> Bool {
+  word is "the" | "a" | "in" | "no" | "carry" | "cash" or feature_in(word, stall) is not none
+}
+
+// There has been a "pay", and no "deliver" since.
+spec fn follows_pay(words: [Str], at: Int) -> Bool {
+  at <= words.size and any i in 0..at {
+    words[i] == "pay" and every j in i..at { words[j] != "deliver" }
+  }
+}
+
+spec fn feature_in(word: Str, stall: Stall) -> Feature? {
+  stall.feature_named(if word.size > 0 and word[0] is '+' | '-' { word[1..] } else { word })
 }
