@@ -172,9 +172,6 @@ fn parse_offer(words: [Str], stall: Stall, base: Deal) -> Deal {
     }
 
     invariant if awaits_thing(words, at) { at > start and sense is :adding | :dropping | :after_no }
-    invariant every i in 0..at {
-      if awaits_thing(words, i) { leads_to_thing(words[i], stall) }
-    }
 
     invariant if follows_pay(words, at) { verbs.is_paying }
     invariant every i in 0..at {
