@@ -1,4 +1,6 @@
 # Reviews
+Each review describes the commit that it names. The misread lines below are now refused, by README.md's
+rules about wording. The owner kept the other findings as they play, and they're rules in NOTES.md.
 
 ## 2027-01-08, at 26384b3
 

@@ -38,6 +38,15 @@ expect_text 'CARDS ON THE TABLE'
 } | "$PROGRAM" --seed 18446744073709551615 > out
 expect_text 'CARDS ON THE TABLE'
 
+# Nor does a long line that only breaks a rule about wording at its very end.
+{
+  yes 'no,' | head -n 200000 | tr '\n' ' '
+  yes deliver | head -n 200000 | tr '\n' ' '
+  echo 76
+} | "$PROGRAM" --seed 1 > out
+expect_text 'Say when to deliver it'
+expect_text 'Patience left: you 7 of 7, Madame Zelenka 5 of 5.'
+
 # Nor does insisting on a deal that can't be paid for.
 {
   printf 'accept\naccept\naccept\n'
