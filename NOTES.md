@@ -1,11 +1,5 @@
 # Notes
 
-## Open questions about the spec
-- **Should more lines be refused?** Some keep the rules about wording and can still strike a deal that
-  wasn't meant, against rule 6. `136?` and `no! 136?` offer $136, `150 - b` starts from B, and
-  `130 saturday` changes the delivery even if it was meant as the day to pay. They're played, since the
-  owner asked for every other line to be read as before.
-
 ## Rules that must always hold
 1. The merchant never accepts a deal that's worse for her than walking away, and never offers one.
 2. Nobody's private values change during a bargain, so the ones revealed are the ones played.
@@ -15,6 +9,7 @@
 5. No merchant sees my values, patience, purse or credit, even through gossip. They learn only from
    what I say and what I buy.
 6. I'm only held to a deal that I offered or accepted, and a line that isn't understood costs nothing.
+   The deal that I offered is the one that `check` would show for my line.
 7. The merchant never walks out without a warning first.
 8. Until the bargain ends, I can have any deal that she has quoted, at the price that she quoted,
    if I can pay for it.
