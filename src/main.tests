@@ -25,6 +25,13 @@ test "a bad option exits with 2" with scenarios {
   })
 }
 
+test "a number past the largest stall is out of range" with scenarios {
+  with_tool(() => {
+    refused = run_command("--day --seed 18446744073709551616")
+    expect refused.exit_code == 2 and refused.stdout == "" and refused.stderr.contains("range")
+  })
+}
+
 test "a day's number plays it again" with scenarios {
   with_tool(() => {
     first = run_command("--day", input: "ask delivery\nwalk\nwalk\nwalk\n")
