@@ -24,28 +24,45 @@ pub type Mistake =
 // An offer names only what it changes in the merchant's quote, or in her suggestion if it has a
 // "b".
 pub fn parse(line: Str, stall: Stall, quote: Deal, suggestion: Deal? = none) -> Command {
+  // The claims of `Game.respond` read the line too, so they need every line to get an answer.
+  claim never panics
+  claim terminates
+
   claim if succeeds and result is :play(:accept(taken)) { taken == quote or taken == suggestion }
 
   // A pause is kept as a word, because "no, teapot" is the opposite of "no teapot".
   spaced = line.lower_ascii().replace(",", " , ").replace("!", " , ").replace("?", " , ")
   spoken = spaced.words().list()
-  words = spoken.filter(word => word != ",")
-  base = if words.has("b") { suggestion else fail Mistake.no_suggestion } else { quote }
-  match words {
+  base = if spoken.has("b") { suggestion else fail Mistake.no_suggestion } else { quote }
+  match first_words(spoken) {
     [] | ["look"] => :look
     ["help"] => :help
     ["back"] | ["go", "back"] => :back
     ["accept" | "deal"] | ["accept" | "deal", "a" | "b"] => :play(:accept(base))
     ["walk"] | ["walk", "away"] => :play(:walk)
     ["quit"] => :play(:quit)
-    ["ask", ..] => :play(:ask(parse_subject(words[1..], stall)))
+    ["ask", ..] => :play(:ask(parse_subject(spoken, stall)))
     ["check", ..] => :check(parse_offer(spoken[1..], stall, base))
     else => :play(:offer(parse_offer(spoken, stall, base)))
   }
 }
 
-fn parse_subject(words: [Str], stall: Stall) -> Feature {
-  [word] = words.filter(each => each != "about" and each != "the") else fail Mistake.no_subject
+// Leaving out pauses, three words are enough to tell the commands apart.
+fn first_words(spoken: [Str]) -> List<Str> {
+  claim result.size <= spoken.size
+
+  var words = List<Str>()
+  for word in spoken {
+    if word != "," { words.push(word) }
+    if words.size == 3 { break }
+  }
+
+  words
+}
+
+fn parse_subject(spoken: [Str], stall: Stall) -> Feature {
+  words = spoken.filter(each => each is not "," | "about" | "the")
+  ["ask", word] = words else fail Mistake.no_subject
   match word {
     "delivery" => :tonight
     "payment" => :later
@@ -53,10 +70,31 @@ fn parse_subject(words: [Str], stall: Stall) -> Feature {
   }
 }
 
-// The words that let an offer be written as it would be said.
-type Link = adds | drops | no | dash | pause | also | ends_list | deliver | pay | leads_in | filler
+// Something that the line asks for or drops.
+data Wish { feature: Feature, is_wanted: Bool }
 
-table link_of(word: Str) -> Link? {
+// What a word of an offer stands for.
+type Token =
+  | adds
+  | drops
+  | no
+  | dash
+  | pause
+  | also
+  | ends_list
+  | deliver
+  | pay
+  | leads_in
+  | filler
+  | price
+  | thing(Wish)   // The words before it have said whether it's wanted.
+  | signed(Wish)  // As in "+teapot" or "-teapot".
+  | carry
+  | cash
+  | end_of_line
+
+// The words that let an offer be written as it would be said.
+table link_of(word: Str) -> Token? {
   "with" or "add" or "plus" or "throw" or "+" => :adds
   "without" or "drop" or "minus"              => :drops
   "no"                                        => :no
@@ -71,6 +109,36 @@ table link_of(word: Str) -> Link? {
   else                                        => none
 }
 
+fn token_of(word: Str, sense: Sense, stall: Stall) -> Token {
+  if link_of(word) is some(link) { return link }
+  if word[0] is '$' | '0'..='9' { return :price }
+
+  // These two can't be dropped, since that wouldn't say what's wanted in their place.
+  if word is "carry" | "cash" and sense is not :dropping | :after_no {
+    return if word == "carry" { :carry } else { :cash }
+  }
+
+  is_signed = word[0] is '+' | '-'
+  name = if is_signed { word[1..] } else { word }
+  feature = stall.feature_named(name) else fail Mistake.unknown_word(word)
+  if is_signed { return :signed(Wish { feature, is_wanted: word[0] == '+' }) }
+  is_wanted = asks_for(sense, is_good(feature)) else fail Mistake.unclear(feature)
+  :thing(Wish { feature, is_wanted })
+}
+
+fn is_good(feature: Feature) -> Bool { feature.topic is not :delivery | :payment }
+
+fn Token.names_thing(self) -> Bool { self is :thing(_) | :signed(_) | :carry | :cash }
+
+// Whether it asks for or drops a way to deliver or to pay.
+fn Token.names_way(self) -> Bool {
+  self is :carry | :cash or (self is :thing(wish) | :signed(wish) and not is_good(wish.feature))
+}
+
+fn Token.asks_for_time(self) -> Bool {
+  self is :thing(wish) | :signed(wish) and wish.is_wanted and wish.feature.topic == :delivery
+}
+
 // What the words so far say about the next thing that's named.
 type Sense =
   | plain
@@ -80,27 +148,6 @@ type Sense =
   | after_no     // It drops the very next word, or it opens the offer and a pause follows.
   | after_goods  // Of a list of goods to drop, which a way to deliver or to pay would end.
   | mid_list     // Here a way to deliver or to pay could end the list or belong to it.
-
-// What's wrong if this link comes before the thing that an earlier one needs. The end of the line
-// counts as a pause.
-table left_hanging(sense: Sense, link: Link, is_opening: Bool) -> Mistake? {
-  :after_no            | :pause or :dash  | true => none
-  :after_no            | _                | _    => :stray_no
-  :adding or :dropping | :leads_in or :no | _    => none
-  :adding or :dropping | _                | _    => :nothing_named
-  _                    | _                | _    => none
-}
-
-table sense_after(sense: Sense, link: Link) -> Sense {
-  _                         | :adds                          => :adding
-  _                         | :drops                         => :dropping
-  _                         | :no                            => :after_no
-  :after_no                 | :pause or :dash                => :plain
-  _                         | :dash                          => :maybe_dropping
-  :after_goods or :mid_list | :ends_list or :deliver or :pay => :plain
-  :after_goods              | :also                          => :mid_list
-  _                         | _                              => sense
-}
 
 // Returns none where the words could mean either, since a wrong guess could end in a deal.
 table asks_for(sense: Sense, is_good: Bool) -> Bool? {
@@ -112,23 +159,61 @@ table asks_for(sense: Sense, is_good: Bool) -> Bool? {
   :maybe_dropping           | _     => none
 }
 
-// Something that the line asks for or drops.
-data Wish { feature: Feature, is_wanted: Bool }
-
-// What "deliver" and "pay" demand of the words after them.
-type Verbs { awaits_time: Bool = false, is_paying: Bool = false }
-
-fn Verbs.note(edit self, link: Link) {
-  if link == :deliver { self = Verbs { awaits_time: true } }
-  if link == :pay { @is_paying = true }
+fn Sense.after(self, token: Token) -> Sense {
+  match token {
+    :adds => :adding
+    :drops => :dropping
+    :no => :after_no
+    :pause | :dash if self == :after_no => :plain
+    :dash => :maybe_dropping
+    :ends_list | :deliver | :pay if self is :after_goods | :mid_list => :plain
+    :also if self == :after_goods => :mid_list
+    :thing(wish) if not wish.is_wanted and is_good(wish.feature) => :after_goods
+    :thing(wish) if not wish.is_wanted => :mid_list
+    :price | :thing(_) | :signed(_) | :carry | :cash => :plain
+    :pause | :also | :ends_list | :deliver | :pay | :leads_in | :filler | :end_of_line => self
+  }
 }
 
-fn Verbs.admit(edit self, wish: Wish) {
-  if wish.feature.topic is not :delivery | :payment { return }
-  is_time = wish.is_wanted and wish.feature.topic == :delivery
-  if @awaits_time and not is_time { fail Mistake.needs_time }
-  if @is_paying and is_time { fail Mistake.time_after_pay }
-  @awaits_time = false
+// All that the words so far demand of the next one.
+type Context {
+  sense: Sense = :plain,
+  is_opening: Bool = true,  // There have only been pauses, dashes and "no"s.
+  has_price: Bool = false,
+  awaits_time: Bool = false,  // A "deliver" hasn't yet been told when.
+  is_paying: Bool = false,    // There has been a "pay", and no "deliver" since.
+}
+
+// What's wrong with this token coming next. If it breaks several rules, the first one answers.
+fn Context.objection(self, next: Token) -> Mistake? {
+  if next is :price {
+    if @has_price { return :two_prices }
+    if @sense is :adding | :dropping | :maybe_dropping { return :relative_price }
+  }
+
+  if @sense == :after_no and not (next is :thing(_) or (@is_opening and next is :pause | :dash)) {
+    return :stray_no
+  }
+
+  if @sense is :adding | :dropping and not (next is :leads_in | :no or next.names_thing()) {
+    return :nothing_named
+  }
+
+  if @awaits_time and (next is :end_of_line or (next.names_way() and not next.asks_for_time())) {
+    return :needs_time
+  }
+
+  if @is_paying and next.asks_for_time() { :time_after_pay } else { none }
+}
+
+// This runs for every word, and a very long line is measurably slower if it isn't inlined.
+inline fn Context.admit(edit self, next: Token) {
+  if @objection(next) is some(mistake) { fail mistake }
+  @sense = @sense.after(next)
+  @is_opening = @is_opening and next is :no | :pause | :dash
+  @has_price = @has_price or next is :price
+  @awaits_time = next is :deliver or (@awaits_time and not next.asks_for_time())
+  @is_paying = next is :pay or (@is_paying and next is not :deliver)
 }
 
 fn parse_offer(words: [Str], stall: Stall, base: Deal) -> Deal {
@@ -164,16 +249,18 @@ fn parse_offer(words: [Str], stall: Stall, base: Deal) -> Deal {
     }
   }
 
-  var wishes = List<Wish>(), price: Price? = none, sense = Sense.plain, verbs = Verbs {}
-  start = words.find_where(word => word is not "no" | "," | "-") else words.size
+  var wishes = List<Wish>(), price: Price? = none, context = Context {}
   for at, word in words {
     invariant if words[..at].has("deliver") {
-      verbs.awaits_time or any wish in wishes { wish.is_wanted and wish.feature.topic == :delivery }
+      context.awaits_time
+        or any wish in wishes { wish.is_wanted and wish.feature.topic == :delivery }
     }
 
-    invariant if awaits_thing(words, at) { at > start and sense is :adding | :dropping | :after_no }
+    invariant if awaits_thing(words, at) {
+      not context.is_opening and context.sense is :adding | :dropping | :after_no
+    }
 
-    invariant if follows_pay(words, at) { verbs.is_paying }
+    invariant if follows_pay(words, at) { context.is_paying }
     invariant every i in 0..at {
       if follows_pay(words, i)
           and feature_in(words[i], stall) is some(time)
@@ -182,7 +269,11 @@ fn parse_offer(words: [Str], stall: Stall, base: Deal) -> Deal {
       }
     }
 
-    invariant if at > 0 and words[at - 1] == "no" { sense == :after_no }
+    invariant if context.is_opening {
+      every i in 0..at { words[i] is "no" | "," | "-" }
+    }
+
+    invariant if at > 0 and words[at - 1] == "no" { context.sense == :after_no }
     invariant every i in 1..at {
       if words[i - 1] == "no" and not is_preamble(words, i - 1) {
         stall.feature_named(words[i]) is some(thing)
@@ -190,24 +281,13 @@ fn parse_offer(words: [Str], stall: Stall, base: Deal) -> Deal {
       }
     }
 
-    if link_of(word) is some(link) {
-      if left_hanging(sense, link, is_opening: at < start) is some(mistake) { fail mistake }
-      sense = sense_after(sense, link)
-      verbs.note(link)
-    } else if word[0] is '$' | '0'..='9' {
-      if price is not none { fail Mistake.two_prices }
-      if sense is :after_no { fail Mistake.stray_no }
-      if sense is :adding | :dropping | :maybe_dropping { fail Mistake.relative_price }
-      price = parse_price(word) else fail Mistake.bad_price
-      sense = :plain
-    } else {
-      sense = add_wishes(edit wishes, word, sense, stall)
-      verbs.admit(wishes[wishes.size - 1])
-    }
+    token = token_of(word, context.sense, stall)
+    context.admit(token)
+    if token is :price { price = parse_price(word) else fail Mistake.bad_price }
+    add_wishes(edit wishes, token)
   }
 
-  if left_hanging(sense, :pause, is_opening: false) is some(mistake) { fail mistake }
-  if verbs.awaits_time { fail Mistake.needs_time }
+  context.admit(:end_of_line)
   terms = granting(wishes, base.terms)
 
   // Otherwise "without the lamp" would offer her full price for less, and she'd snap it up.
@@ -217,28 +297,14 @@ fn parse_offer(words: [Str], stall: Stall, base: Deal) -> Deal {
 
 fn parse_price(word: Str) -> Price? { Price.of(try word.trim_prefix("$").parse_digits(10)) }
 
-// Reads a word that names part of the terms, and returns the sense for the next word.
-fn add_wishes(edit wishes: List<Wish>, word: Str, sense: Sense, stall: Stall) -> Sense {
-  if word is "carry" | "cash" and sense is not :dropping | :after_no {
-    dropped: [Feature; 2] = if word == "carry" { [:saturday, :tonight] } else { [:half, :later] }
+fn add_wishes(edit wishes: List<Wish>, token: Token) {
+  if token is :thing(wish) | :signed(wish) {
+    if wish.feature == :piece and not wish.is_wanted { fail Mistake.needs_piece }
+    wishes.push(wish)
+  } else if token is :carry | :cash {
+    dropped: [Feature; 2] = if token is :carry { [:saturday, :tonight] } else { [:half, :later] }
     for feature in dropped { wishes.push(Wish { feature, is_wanted: false }) }
-    return :plain
   }
-
-  is_signed = word[0] is '+' | '-'
-  name = if is_signed { word[1..] } else { word }
-  feature = stall.feature_named(name) else fail Mistake.unknown_word(word)
-  if is_signed and sense is :after_no { fail Mistake.stray_no }
-  is_good = stall.good(feature) is not none
-  is_wanted = if is_signed {
-    word[0] == '+'
-  } else {
-    asks_for(sense, is_good) else fail Mistake.unclear(feature)
-  }
-
-  if feature == :piece and not is_wanted { fail Mistake.needs_piece }
-  wishes.push(Wish { feature, is_wanted })
-  if is_wanted or is_signed { :plain } else if is_good { :after_goods } else { :mid_list }
 }
 
 // Fails if one wish undoes another, as in "half in cash".
@@ -256,7 +322,7 @@ fn granting(wishes: [Wish], base: Terms) -> Terms {
   terms
 }
 
-// The rest is for the claims of `parse_offer`, and goes by the words themselves and not by links.
+// The rest is for the claims of `parse_offer`, and goes by the words themselves and not by tokens.
 
 // Nothing but turning her down has been said so far, and a pause or a dash comes next.
 spec fn is_preamble(words: [Str], at: Int) -> Bool {
