@@ -1,7 +1,7 @@
 // Turns each line that the player types into the lines that answer it.
 import ./bargain { Bargain, Move }
 import ./belief { Belief }
-import ./command
+import ./command { Command }
 import ./deal { Deal }
 import ./debrief
 import ./market { Market }
@@ -12,8 +12,8 @@ import ./page { Page }
 pub type Game {
   pub readonly bargain: Bargain,
   pub readonly has_quit: Bool = false,
-  a: Deal,  // What's shown as A. It's kept out of the bargain, so that she can't see it.
-  doubted: Move? = none,  // The last line's move, if it was held back with a warning.
+  a: Deal,             // What's shown as A. It's kept out of the bargain, so that she can't see it.
+  held: Move? = none,  // The move that the latest line made, if it's waiting to be said again.
 }
   claim every method { @bargain.market == old @bargain.market }
 
@@ -28,7 +28,7 @@ table Doubt | warning: Str {
 }
 
 pub fn Game.new(market: Market, take gossip: Belief = Belief()) -> Game {
-  claim result.bargain.market == market and result.doubted is none and not result.is_over()
+  claim result.bargain.market == market and result.held is none and not result.is_over()
 
   bargain = Bargain(market, gossip)
   Game { a: bargain.seller.quote, bargain }
@@ -46,87 +46,36 @@ pub fn Game.opening(self, is_first: Bool = true) -> Text {
 
 pub fn Game.respond(edit self, line: Str) -> Text {
   require not @is_over()
-  spec was = old @bargain
-  spec a = old @a
-  spec b = was.seller.suggestion?.deal
-  spec said = command.parse(line, was.market.stall, a, b) catch _ { :look }
+  spec was = old self
+  spec said = command.parse(line, was.bargain.market.stall, was.a, was.b()) catch _ { :look }
 
-  // Only a move changes the bargain, so `back` and a line that isn't understood cost nothing, and
-  // tell her nothing.
-  claim if said is not :play(_) { identical(@bargain, was) }
+  // These rules are spelled out at the end of the file.
+  claim @held == was.move_to_hold(said)
+  claim if @bargain.ending is some(:struck(struck)) { was.may_strike(said, struck) }
+  claim if was.deal_owed(said) is some(owed) { @bargain.ending == :struck(owed) }
+  claim before Merchant.answer(_, heard) { was.may_hear(said, heard) }
 
-  // The A that the next line starts from is the one that was last printed.
+  // A move that isn't held back is played once, as it was read, so the claims of `Bargain.play`
+  // hold of lines. Any other line costs nothing, and tells her nothing.
+  spec is_played = said is :play(_) and was.move_to_hold(said) is none
+  claim Bargain.play.calls.size == if is_played { 1 } else { 0 }
+  claim before Bargain.play(given, move) { identical(given, was.bargain) and said == :play(move) }
+  claim every Bargain.play(played, _) returned _ { identical(played, @bargain) }
+  claim is_played or identical(@bargain, was.bargain)
+
+  // A is the one last printed. Only `back`, a counteroffer or a call-back changes it.
   claim every narration.standing(_, _, printed) returned _ { printed == @a }
-  claim @a == a or narration.standing called
-
-  // Apart from `back`, only a counteroffer or a call-back changes it.
+  claim @a == was.a or narration.standing called
   claim if (any Bargain.play(_, _) returned event { event is :countered(_) | :called_back }) {
     @a == @bargain.seller.quote
   } else {
-    @a == a or said == :back
-  }
-
-  // A deal is the one that the line offered, or the A or B that it accepted.
-  claim if @bargain.ending is some(:struck(struck)) {
-    said == :play(:offer(struck))
-      or (said == :play(:accept(struck)) and (struck == a or struck == b))
-  }
-
-  // One that loses the player money was asked for by the line before this one too.
-  claim if @doubted is some(move) { said == :play(move) and identical(@bargain, was) }
-  claim if @bargain.ending is some(:struck(struck))
-      and struck.price > was.market.buyer.values.total(struck.terms) {
-    old @doubted is some(move) and said == :play(move)
-  }
-
-  // So was any offer under half the tags that she hears.
-  claim before Merchant.answer(_, heard) {
-    said == :play(:offer(heard))
-      and (heard.price * 2 >= was.market.stall.tags(heard.terms) or old @doubted == :offer(heard))
-  }
-
-  // Only such a move is held back, and only the first time.
-  claim if @doubted is some(move) {
-    old @doubted != move
-      and move is :offer(asked) | :accept(asked)
-      and (asked.price > was.market.buyer.values.total(asked.terms)
-        or (move is :offer(_)
-          and was.can_haggle()
-          and asked.price * 2 < was.market.stall.tags(asked.terms)))
-  }
-
-  // A late offer that she would turn away gets no warning.
-  claim if @doubted is some(:offer(offer)) { was.can_haggle() or was.seller.is_bound_to(offer) }
-
-  // Nor does a deal that the player can't pay for, and she never hears of it.
-  claim if @doubted is some(:offer(asked) | :accept(asked)) { was.can_afford(asked) }
-  claim before Merchant.answer(_, heard) { was.can_afford(heard) }
-
-  // Any other move is played once, as it was read, so the claims of `Bargain.play` hold of lines.
-  claim before Bargain.play(bargain, move) { identical(bargain, was) and said == :play(move) }
-  claim Bargain.play.calls.size == if said is :play(_) and @doubted is none { 1 } else { 0 }
-  claim every Bargain.play(bargain, _) returned _ { identical(bargain, @bargain) }
-
-  // So nothing else stands in the way of accepting.
-  claim if said is :play(:accept(quote))
-      and was.can_afford(quote)
-      and (quote.price <= was.market.buyer.values.total(quote.terms)
-        or old @doubted == :accept(quote)) {
-    @bargain.ending == :struck(quote)
-  }
-
-  // Or of having any deal that she has quoted, by offering it.
-  claim if said is :play(:offer(offer)) and was.can_afford(offer) and @doubted is none {
-    every quote: Deal {
-      if was.seller.has_quoted(quote) and meets(offer, quote) { @bargain.ending == :struck(offer) }
-    }
+    @a == was.a or said == :back
   }
 
   var out = Page()
-  doubted = @doubted.take()
+  held_by_last_line = @held.take()  // Any line in between starts the count again.
   stall = @bargain.market.stall
-  suggestion = @bargain.seller.suggestion?.deal
-  order = command.parse(line, stall, @a, suggestion) catch mistake {
+  order = command.parse(line, stall, @a, @b()) catch mistake {
     out.say(narration.mistake(stall, mistake))
     return out.text
   }
@@ -142,15 +91,12 @@ pub fn Game.respond(edit self, line: Str) -> Text {
     :check(offer) if not @bargain.can_afford(offer) =>
       narration.cannot_pay(edit out, @bargain, offer)
     :check(offer) => out.line("  {narration.appraisal(@bargain, offer)}")
-    :play(move) => {
-      if doubted != move and @doubt_about(move) is some((offer, doubt)) {
-        @doubted = move
-        out.line("  {narration.appraisal(@bargain, offer)}")
-        out.say("{doubt.warning} Say it again if you mean it.")
-      } else {
-        @play(edit out, move)
-      }
+    :play(move) if move != held_by_last_line and @doubt_about(move) is some((offer, doubt)) => {
+      @held = move
+      out.line("  {narration.appraisal(@bargain, offer)}")
+      out.say("{doubt.warning} Say it again if you mean it.")
     }
+    :play(move) => @play(edit out, move)
   }
 
   out.text
@@ -166,6 +112,8 @@ pub fn Game.abandon(edit self) -> Text {
   @play(edit out, :quit)
   out.text
 }
+
+fn Game.b(self) -> Deal? { @bargain.seller.suggestion?.deal }
 
 fn Game.go_back(edit self, edit out: Page) {
   if @bargain.seller.quote_before(@a.terms) is some(earlier) {
@@ -206,4 +154,61 @@ fn Game.play(edit self, edit out: Page, move: Move) {
   if event is :countered(_) | :called_back { @a = @bargain.seller.quote }
   narration.event(edit out, @bargain, @a, event)
   if event is :ended(ending) { debrief.tell(edit out, @bargain, ending) }
+}
+
+// The rest is for the claims of `Game.respond`. `self` is the game as it was before the line, and
+// the sums are done afresh, so that they can't share a slip with `doubt_about`.
+
+spec fn Game.is_loss(self, asked: Deal) -> Bool {
+  asked.price > @bargain.market.buyer.values.total(asked.terms)
+}
+
+spec fn Game.is_very_low(self, asked: Deal) -> Bool {
+  asked.price * 2 < @bargain.market.stall.tags(asked.terms)
+}
+
+// The whole rule for holding a move back. A deal that can't be paid for gets no warning, and nor
+// does a late offer that she would turn away.
+spec fn Game.move_to_hold(self, said: Command) -> Move? {
+  :play(move) = said else return none
+  needs_repeating = match move {
+    :offer(asked) | :accept(asked) if not @bargain.can_afford(asked) => false
+    :offer(asked) if @bargain.can_haggle() => @is_loss(asked) or @is_very_low(asked)
+    :offer(asked) => @is_loss(asked) and @bargain.seller.is_bound_to(asked)
+    :accept(asked) => @is_loss(asked)
+    :ask(_) | :walk | :quit => false
+  }
+
+  if needs_repeating and @held != move { move } else { none }
+}
+
+spec fn Game.is_repeat(self, said: Command) -> Bool { @held is some(move) and said == :play(move) }
+
+// A deal is the one that the line offered, or the A or B that it accepted. One that loses the
+// player money was asked for by the line before too.
+spec fn Game.may_strike(self, said: Command, struck: Deal) -> Bool {
+  is_shown = struck == @a or struck == @b()
+  (said == :play(:offer(struck)) or (said == :play(:accept(struck)) and is_shown))
+    and (not @is_loss(struck) or @is_repeat(said))
+}
+
+// She only hears the offer that was typed, if the player can pay it. One that's under half the tags
+// was made by the line before too.
+spec fn Game.may_hear(self, said: Command, heard: Deal) -> Bool {
+  said == :play(:offer(heard))
+    and @bargain.can_afford(heard)
+    and (not @is_very_low(heard) or @is_repeat(said))
+}
+
+// A player who can pay gets the A or B that they accept, and any deal that she has quoted by
+// offering it. Only having to say it twice can stand in the way.
+spec fn Game.deal_owed(self, said: Command) -> Deal? {
+  :play(:offer(asked) | :accept(asked)) = said else return none
+  is_her_price = said is :play(:accept(_))
+    or any quote: Deal { @bargain.seller.has_quoted(quote) and meets(asked, quote) }
+  if is_her_price and @bargain.can_afford(asked) and @move_to_hold(said) is none {
+    asked
+  } else {
+    none
+  }
 }
