@@ -93,7 +93,7 @@ pub fn Merchant.is_bound_to(self, offer: Deal) -> Bool {
   claim result == any quote in @quoted { meets(offer, quote) }
   claim if result { offer.merchant_gain(@character.values) >= 0 }
 
-  @ceiling(offer.terms, is_bluffing: true) is some(least) and offer.price >= least
+  @least_quoted(offer.terms) is some(least) and offer.price >= least
 }
 
 // She has quoted these terms, and this is the least that she has asked for them or for more.
@@ -118,7 +118,7 @@ pub fn Merchant.quote_before(self, shown: Terms) -> Deal? {
   at = round.find(shown) else panic("A has terms that she quoted, and not B's")
   terms = round[(at + 1) % round.size]
   if terms == shown { return none }
-  Deal { terms, price: @ceiling(terms, is_bluffing: true) else panic("she has quoted them") }
+  Deal { terms, price: @least_quoted(terms) else panic("she has quoted them") }
 }
 
 // All that she has quoted apart from B's, each once, with the most recently quoted first.
@@ -341,7 +341,8 @@ fn Merchant.profit_to_ask(self, terms: Terms, softening: Greed, is_bluffing: Boo
   })
 
   hoped = room * @greed / 100
-  ceiling = @ceiling(terms, is_bluffing) else return hoped
+  least = if is_bluffing { @least_quoted(terms) } else { @least_but_for_bluff(terms) }
+  ceiling = least else return hoped
   min(hoped, (ceiling - @character.values.total(terms)) * (100 - softening / 2) / 100)
 }
 
@@ -349,23 +350,31 @@ fn Merchant.capped(self, terms: Terms, hoped: Int) -> Deal {
   claim result.terms == terms
   claim if terms.covers(@quote.terms) { result.price >= min(hoped, @quote.price) }
 
-  Deal { terms, price: min(hoped, @ceiling(terms, is_bluffing: true) else hoped) }
+  Deal { terms, price: min(hoped, @least_quoted(terms) else hoped) }
 }
 
-// The least that she has ever asked for these terms, or for more than these. With the bluff set
-// aside, it's the least that she would have asked.
-fn Merchant.ceiling(self, terms: Terms, is_bluffing: Bool) -> Price? {
-  claim if result is some(price) { price >= @character.values.total(terms) }
-  claim every earlier in @quoted {
-    if earlier.terms.covers(terms) { result is some(price) and price <= earlier.price }
+// The least that she has ever asked for these terms, or for more than these.
+fn Merchant.least_quoted(self, terms: Terms) -> Price? {
+  least_price(@quoted, terms, @character.values)
+}
+
+// The least that she would have asked for them, if she hadn't been bluffing.
+fn Merchant.least_but_for_bluff(self, terms: Terms) -> Price? {
+  least_price(@quoted + @unbluffed, terms, @character.values)
+}
+
+fn least_price(quotes: [Deal], terms: Terms, costs: Costs) -> Price? {
+  proved require every quote in quotes { quote.merchant_gain(costs) >= 0 }
+  claim if result is some(price) { price >= costs.total(terms) }
+  claim every quote in quotes {
+    if quote.terms.covers(terms) { result is some(price) and price <= quote.price }
   }
 
-  prices = if is_bluffing { @quoted } else { @quoted + @unbluffed }
-  prove every earlier in prices {
-    if earlier.terms.covers(terms) { earlier.price >= @character.values.total(terms) }
+  prove every quote in quotes {
+    if quote.terms.covers(terms) { quote.price >= costs.total(terms) }
   }
 
-  prices.filter(earlier => earlier.terms.covers(terms)).map(earlier => earlier.price).min()
+  quotes.filter(quote => quote.terms.covers(terms)).map(quote => quote.price).min()
 }
 
 // What she thinks there is to be gained on a feature. She always hopes for something.
