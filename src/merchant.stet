@@ -160,33 +160,51 @@ pub fn Merchant.answer(edit self, offer: Deal) -> Answer {
 
   reaction = @reaction_to(offer)
   softening = @softening(offer, reaction)
-  @greed = max(@greed - softening, least_greed)
-  @patience = max(@patience - reaction.patience_cost, 0)
+  @change_mood(reaction, softening)
+  @learn_from(offer, reaction)
 
-  // She doesn't believe an insult, so it neither misleads her nor sets up an easy concession.
+  // A bluff raises what she asks but not what she'll take, so it can be called.
+  honest_profit = @profit_to_ask(offer.terms, softening, is_bluffing: false)
+  least_profit = @profit_to_settle_for(honest_profit, reaction)
+  if offer.merchant_gain(@character.values) >= least_profit { return :accepts }
+  if @patience == 0 { return :walks_out }
+
+  @counter(offer.terms, softening, honest_profit)
+  :counters(reaction)
+}
+
+fn Merchant.change_mood(edit self, reaction: Reaction, softening: Greed) {
+  @patience = max(@patience - reaction.patience_cost, 0)
+  @greed = max(@greed - softening, least_greed)
   if reaction == :insulting {
     @greed = min(@greed + 15, most_greed)
     @may_chase = false
-  } else {
+  }
+}
+
+// She doesn't believe an insult, so it neither misleads her nor sets up an easy concession.
+fn Merchant.learn_from(edit self, offer: Deal, reaction: Reaction) {
+  if reaction != :insulting {
     @belief.hear_offer(@stall, @heard.last(), offer)
     @heard.push(offer)
   }
 
   @reconsider()
+}
 
-  cost = @character.values.total(offer.terms)
+// Quotes her price for these terms, and perhaps suggests others.
+fn Merchant.counter(edit self, terms: Terms, softening: Greed, honest_profit: Price) {
+  claim if @suggestion is some(other) {
+    not (old @suggested).has(other.change.topic) and @suggested.has(other.change.topic)
+  }
 
-  // A bluff raises what she asks but not what she'll take, so it can be called.
-  honest_profit = @profit_to_ask(offer.terms, softening, is_bluffing: false)
-  if offer.price >= cost + @profit_to_settle_for(honest_profit, reaction) { return :accepts }
-  if @patience == 0 { return :walks_out }
-  profit = @profit_to_ask(offer.terms, softening, is_bluffing: true)
-  @quote = Deal { terms: offer.terms, price: cost + profit }
+  cost = @character.values.total(terms)
+  profit = @profit_to_ask(terms, softening, is_bluffing: true)
+  @quote = Deal { terms, price: cost + profit }
   @quoted.push(@quote)
-  @unbluffed.push(Deal { terms: offer.terms, price: cost + honest_profit })
+  @unbluffed.push(Deal { terms, price: cost + honest_profit })
   @suggestion = none
   @suggest(markup: profit - honest_profit)
-  :counters(reaction)
 }
 
 // Returns true if she calls a departing buyer back, to split the difference. She does that at most
