@@ -11,6 +11,34 @@ type Greed = Int where 0 <= it <= most_greed
 const opening_greed = 100
 const least_greed = 25
 const most_greed = 130
+const greed_per_insult = 15
+
+// A polite offer lowers her greed by this much, and by one more for each dollar that it concedes.
+const base_softening = 3
+const most_extra_softening = 20
+
+const insulting_percent = 70    // An offer under this much of her own value is an insult.
+const generous_concession = 12  // One that concedes this many dollars is generous.
+
+// Repeating terms is stubborn unless the price goes up by this many dollars, and fast enough to
+// reach hers in this many offers.
+const least_step = 3
+const most_steps_to_close = 8
+
+// How much she'll take of the profit that she would ask, as a rule and when her patience runs out.
+const settling_percent = 80
+const last_chance_percent = 50
+
+// However little she thinks the buyer wants a thing, she hopes to make this much of its tag.
+const least_room_percent = 25
+
+// She suggests a change that adds this many dollars or more, and at a greed of 100 she asks for
+// this much of what it adds.
+const least_benefit = 4
+const benefit_share_percent = 50
+
+// She remarks on a guess that has moved by this many dollars.
+const least_hunch = 6
 
 // How an offer strikes her. A stubborn one repeats an earlier one's terms for hardly any more.
 pub table Reaction | patience_cost: Int {
@@ -177,7 +205,7 @@ fn Merchant.change_mood(edit self, reaction: Reaction, softening: Greed) {
   @patience = max(@patience - reaction.patience_cost, 0)
   @greed = max(@greed - softening, least_greed)
   if reaction == :insulting {
-    @greed = min(@greed + 15, most_greed)
+    @greed = min(@greed + greed_per_insult, most_greed)
     @may_chase = false
   }
 }
@@ -279,7 +307,7 @@ fn Merchant.may_suggest(self, feature: Feature) -> Bool {
   feature != :piece and not @suggested.has(feature.topic)
 }
 
-// The point of a bluff: late in the day, she throws in her "treasure" at the same price, as if
+// The point of a bluff: once she's restless, she throws in her "treasure" at the same price, as if
 // that were a great concession. Returns the junk, and the profit that she'd be left with.
 fn Merchant.sacrifice(self) -> (Feature, Size)? {
   junk = try @character.feigned
@@ -293,8 +321,9 @@ fn Merchant.improvement(self) -> (Feature, Size)? {
   fresh = Feature.all.filter(feature => @may_suggest(feature) and @character.feigned != feature)
   change = try fresh.max_by(feature => @benefit_of_changing(feature))
   benefit = @benefit_of_changing(change)
-  if benefit < 4 { return none }
-  (change, @quote.merchant_gain(@character.values) + benefit * @greed / 200)
+  if benefit < least_benefit { return none }
+  share = benefit * @greed * benefit_share_percent / (100 * 100)
+  (change, @quote.merchant_gain(@character.values) + share)
 }
 
 // What she thinks it would add to the two sides' gains together.
@@ -307,24 +336,26 @@ fn Merchant.benefit_of_changing(self, feature: Feature) -> Int {
 fn largest_change(before: Values, now: Values) -> Hunch? {
   feature = try Feature.all.max_by(each => (now.value(each) - before.value(each)).abs())
   change = now.value(feature) - before.value(feature)
-  if change.abs() >= 6 { Hunch { feature, is_wanted: change > 0 } } else { none }
+  if change.abs() >= least_hunch { Hunch { feature, is_wanted: change > 0 } } else { none }
 }
 
 fn Merchant.reaction_to(self, offer: Deal) -> Reaction {
   if @is_insulting(offer) { return :insulting }
   if @heard.any(earlier => @is_creeping(earlier, offer)) { return :stubborn }
 
-  if @concession(offer) >= 12 { :generous } else { :reasonable }
+  if @concession(offer) >= generous_concession { :generous } else { :reasonable }
 }
 
 fn Merchant.is_insulting(self, offer: Deal) -> Bool {
-  @stall.is_under_half_tags(offer) or offer.price * 100 < @character.values.total(offer.terms) * 70
+  cost = @character.values.total(offer.terms)
+  @stall.is_under_half_tags(offer) or offer.price * 100 < cost * insulting_percent
 }
 
-// On the terms that she has quoted, she expects the buyer to close an eighth of the gap.
+// On the terms that she has quoted, she expects the buyer to close part of the gap.
 fn Merchant.is_creeping(self, earlier: Deal, offer: Deal) -> Bool {
   gap = if offer.terms == @quote.terms { @quote.price - earlier.price } else { 0 }
-  earlier.terms == offer.terms and offer.price < earlier.price + max(gap / 8, 3)
+  step = max(gap / most_steps_to_close, least_step)
+  earlier.terms == offer.terms and offer.price < earlier.price + step
 }
 
 // How much better the offer is for her than the best one before it.
@@ -336,17 +367,20 @@ fn Merchant.concession(self, offer: Deal) -> Size {
 // She answers a concession with one of her own, so creeping up by a few dollars gains little.
 fn Merchant.softening(self, offer: Deal, reaction: Reaction) -> Greed {
   match reaction {
-    :reasonable | :generous => 3 + min(@concession(offer), 20)
+    :reasonable | :generous => base_softening + min(@concession(offer), most_extra_softening)
     :stubborn | :insulting => 0
   }
 }
 
 // With her patience gone, she'd sooner take a thin profit than lose a polite buyer.
 fn Merchant.profit_to_settle_for(self, asked: Price, reaction: Reaction) -> Price {
-  if @patience == 0 and reaction is :reasonable | :generous { asked / 2 } else { asked * 80 / 100 }
+  is_last_chance = @patience == 0 and reaction is :reasonable | :generous
+  percent = if is_last_chance { last_chance_percent } else { settling_percent }
+  asked * percent / 100
 }
 
-// If what she has learned would put her price up, she comes down slowly from her old one instead.
+// If what she has learned would put her price up, she comes down from her old one instead, half as
+// fast as she softens.
 fn Merchant.profit_to_ask(self, terms: Terms, softening: Greed, is_bluffing: Bool) -> Price {
   claim every earlier in @quoted {
     if earlier.terms.covers(terms) { @character.values.total(terms) + result <= earlier.price }
@@ -399,7 +433,8 @@ fn least_price(quotes: [Deal], terms: Terms, costs: Costs) -> Price? {
 fn Merchant.room(self, feature: Feature, is_bluffing: Bool) -> Price {
   tag = @stall.tag(feature)
   cost = @character.values.value(feature)
-  room = max(@guess.value(feature) - cost, tag / 4)
+  least_room = tag * least_room_percent / 100
+  room = max(@guess.value(feature) - cost, least_room)
   if not is_bluffing or @character.feigned != feature { return room }
-  max(room, tag * Care.great.percent / 100 + tag / 4 - cost)
+  max(room, tag * Care.great.percent / 100 + least_room - cost)
 }
