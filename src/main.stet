@@ -7,6 +7,7 @@ import ./day { Day }
 import ./game { Game }
 import ./market { Market }
 import ./merchant { Merchant }
+import ./playable { Playable }
 
 // No offer reaches the merchant except by these two, whose claims say which ones may.
 claim never uses Merchant.answer except [Game.respond, Game.abandon]
@@ -22,33 +23,30 @@ Options is cli.Cli { seed as "--seed N" }
 fn main() -> u8 {
   options = cli.read<Options>("teapot") catch e { return cli.report(e) }
   seed = options.seed else u64(Random.below(1_000_000))
-  (if options.day { play_day(seed) } else { play(seed) }) catch e {
+  (if options.day { play_day(seed) } else { play_bargain(seed) }) catch e {
     return io.report(1, "teapot: {e}")
   }
 
   0
 }
 
-fn play(seed: u64) {
-  var game = Game(Market(seed)), input = io.stdin()
-  io.write_stdout("THROW IN THE TEAPOT (stall {seed})\n\n{game.opening()}\n")
-  while not game.is_over() {
-    reply = match input.read_line() {
-      some(line) => game.respond(line.utf8_lossy())
-      none => game.abandon()
-    }
-
-    io.write_stdout("{reply}\n")
-  }
+fn play_bargain(seed: u64) {
+  var game = Game(Market(seed))
+  play(edit game, "THROW IN THE TEAPOT (stall {seed})\n\n{game.opening()}")
 }
 
 fn play_day(seed: u64) {
-  var day = Day(seed), input = io.stdin()
-  io.write_stdout("{day.opening()}\n")
-  while not day.is_over() {
+  var day = Day(seed)
+  play(edit day, day.opening())
+}
+
+fn play(edit played: any Playable, opening: Str) {
+  var input = io.stdin()
+  io.write_stdout("{opening}\n")
+  while not played.is_over() {
     reply = match input.read_line() {
-      some(line) => day.respond(line.utf8_lossy())
-      none => day.abandon()
+      some(line) => played.respond(line.utf8_lossy())
+      none => played.abandon()
     }
 
     io.write_stdout("{reply}\n")
