@@ -6,15 +6,15 @@ import ./deal { Deal, Feature, Terms }
 import ./funds { Funds }
 import ./market { Stall }
 import ./merchant { Hunch, Reaction, Suggestion }
-import ./page { Page, signed }
+import ./page { Page, in_words, signed }
 
 pub fn day_heading(edit out: Page, day: u64, position: Int, stall_count: Int) {
   out.line("THROW IN THE TEAPOT (day {day}, stall {position} of {stall_count})")
   out.line()
   if position == 1 {
     out.say(
-      "One purse has to last three stalls. Cash comes out of it, and what you pay next month comes "
-        + "out of your credit. The merchants talk to each other."
+      "One purse has to last {in_words(stall_count)} stalls. Cash comes out of it, and what you "
+        + "pay next month comes out of your credit. The merchants talk to each other."
     )
     out.line()
   }

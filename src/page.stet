@@ -23,3 +23,11 @@ pub fn signed(dollars: Int) -> Text {
 }
 
 expect [-3, 0, 12].map(dollars => signed(dollars)) == ["-$3", "+$0", "+$12"]
+
+// Spells out a count under ten, as prose does.
+pub fn in_words(count: Int) -> Text {
+  words = ["no", "one", "two", "three", "four", "five", "six", "seven", "eight", "nine"]
+  if 0 <= count < words.size { words[count] } else { "{count}" }
+}
+
+expect [1, 3, 9, 10].map(count => in_words(count)) == ["one", "three", "nine", "10"]
