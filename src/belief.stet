@@ -15,6 +15,8 @@ fn numbered_profile(number: Size) -> Profile {
 }
 
 // How likely a buyer with each interest is to treat a topic this way, relative to the others.
+// `owned` is for a good that was bought at an earlier stall. Another is worth $0 whatever the
+// buyer's interest, so nothing that they do about it is evidence, and its row favors no interest.
 table Sign | low: F64 | fair: F64 | high: F64 {
   added    | 1.0      | 3.0       | 6.0
   asked    | 1.0      | 1.6       | 2.4
