@@ -1,6 +1,6 @@
 // What's revealed once the bargain is over: both sides' values, and the bargains that they missed.
 import ./bargain { Bargain, Ending }
-import ./deal { Deal, Feature, Gains }
+import ./deal { Deal, Feature, Gains, Stakes }
 import ./missed
 import ./narration { terms_text }
 import ./page { Page, signed }
@@ -64,32 +64,37 @@ fn missed_deals(bargain: Bargain, outcome: Deal?) -> List<Deal> {
   missed.worth_showing(bargain.market.stakes(), outcome, near, bargain.market.buyer.funds)
 }
 
+// How an outcome compares with the best deal that was missed, or with itself if none was.
+data Score { gains: Gains, best: Gains }
+
+fn Score.new(stakes: Stakes, outcome: Deal?, better: [Deal]) -> Score {
+  Score { gains: stakes.gains(outcome), best: stakes.gains(better.first() else outcome) }
+}
+
+fn Score.shortfall(self) -> Int { @best.joint() - @gains.joint() }
+
 pub fn left_on_table(bargain: Bargain) -> Int {
-  stakes = bargain.market.stakes()
-  best = missed_deals(bargain, bargain.deal()).first() else return 0
-  stakes.gains(best).joint() - stakes.gains(bargain.deal()).joint()
+  outcome = bargain.deal()
+  Score(bargain.market.stakes(), outcome, missed_deals(bargain, outcome)).shortfall()
 }
 
 fn outcomes(edit out: Page, bargain: Bargain, outcome: Deal?) {
-  stakes = bargain.market.stakes()
   better = missed_deals(bargain, outcome)
   var rows: List<List<Text>> = [["", "You", "Her"], row(bargain, "Result", outcome)]
   for other in better { rows.push(row(bargain, "Missed", other)) }
   out.columns(rows, [:left, :right, :right])
   out.line()
 
-  gains = stakes.gains(outcome)
+  score = Score(bargain.market.stakes(), outcome, better)
   if not better.is_empty() {
-    out.say("Between you, you left ${left_on_table(bargain)} on the table.")
+    out.say("Between you, you left ${score.shortfall()} on the table.")
   } else if bargain.market.buyer.funds is not none {
     out.say("You missed nothing that you could have paid for.")
   } else {
     out.say("You missed nothing: no other deal helps one of you without hurting the other.")
   }
 
-  if outcome is not none {
-    out.say(verdict(gains, stakes.gains(better.first() else outcome)))
-  }
+  if outcome is not none { out.say(verdict(score.gains, score.best)) }
 }
 
 fn row(bargain: Bargain, label: Str, outcome: Deal?) -> List<Text> {
