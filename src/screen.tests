@@ -62,6 +62,13 @@ data Seen {
   typed: List<Text> = [],
 }
 
+fn Seen.new(stall: Stall, opening: Str, money: (Int, Int)? = none) -> Seen {
+  a = printed_deal(opening, "A:", stall) else panic("no opening price")
+  var seen = Seen { stall, a, asked: [a], money }
+  seen.read(opening)
+  seen
+}
+
 // What a deal takes from the purse and from the credit.
 fn charge(deal: Deal) -> (Int, Int) {
   match deal.terms.payment {
@@ -262,22 +269,27 @@ fn type_line(edit game: Game, edit seen: Seen, line: Line) -> Text {
   screen
 }
 
+fn dollars_in(row: Str) -> List<Int> {
+  row.words().filter_map(word => word.replace("$", "").to_int())
+}
+
 // Reads the two gains from a row such as "Missed  +$3  -$20  $90 for desk, carry, cash".
 fn gains_in(row: Str) -> (Int, Int) {
-  numbers = row.words().filter_map(word => word.replace("$", "").to_int())
-  (numbers[0], numbers[1])
+  dollars = dollars_in(row)
+  (dollars[0], dollars[1])
 }
 
 // Works out the same from the row's price and terms, and the revealed values.
 fn gains_from_values(row: Str, screen: Str) -> (Int, Int) {
   (_, some(terms)) = row.cut_text(" for ") else return (0, 0)
-  price = row.words().filter_map(word => word.replace("$", "").to_int())[2]
+  price = dollars_in(row)[2]
   var yours = 0, hers = 0
   for line in screen.lines() {
-    [name, to_you, to_her, _, _] = line.words().list() else continue
+    [name, _, _, _, _] = line.words().list() else continue
     if not terms.replace(",", "").words().has(name) { continue }
-    yours += to_you[1..].to_int() else panic("not a value")
-    hers += to_her[1..].to_int() else panic("not a value")
+    [to_you, to_her, _, _] = dollars_in(line) else panic("not a row of values")
+    yours += to_you
+    hers += to_her
   }
 
   (yours - price, price - hers)
@@ -354,8 +366,7 @@ fn expect_fair_debrief(screen: Str, setup: Market, seen: Seen) {
 fn play(seed: u64, lines: [Line]) -> (Line?, Text) {
   setup = Market(seed)
   var game = Game(setup), screen = game.opening(), last: Line? = none
-  a = printed_deal(screen, "A:", setup.stall) else panic("no opening price")
-  var seen = Seen { stall: setup.stall, a, asked: [a] }
+  var seen = Seen(setup.stall, screen)
   for line in lines {
     if game.is_over() { break }
     screen = type_line(edit game, edit seen, line)
@@ -449,8 +460,8 @@ test "she answers as if the player had never gone back, and had spelled each off
   var replies = List<Text>()
   for seed in 0..200 {
     var rng = random.new(u64(5000 + seed)), game = Game(Market(u64(seed))), plain = copy game
-    (stall, a) = (game.bargain.market.stall, game.bargain.seller.quote)
-    var seen = Seen { stall, a, asked: [a] }
+    stall = game.bargain.market.stall
+    var seen = Seen(stall, game.opening())
     offers = List.filled_by(2 + seed % 4, _ => Line.adds(35, Feature.all[rng.below(9)]))
     for line in with_backs(edit rng, offers + [Line.walks, Line.walks]) {
       if game.is_over() { break }
@@ -486,9 +497,7 @@ test "playing again for the best missed terms misses nothing" (seed: u64) {
 fn visit(edit day: Day, money: (Int, Int), lines: [Line]) -> (Text, Text) {
   var game = copy day.game, screen = day.opening()
   setup = game.bargain.market
-  a = printed_deal(screen, "A:", setup.stall) else panic("no opening price")
-  var seen = Seen { stall: setup.stall, a, asked: [a], money }
-  seen.read(screen)
+  var seen = Seen(setup.stall, screen, money)
   for line in lines + [Line.walks, Line.walks] {
     if not game.is_over() { screen = type_line(edit game, edit seen, line) }
   }
@@ -508,10 +517,6 @@ fn expect_same_buyer(edit worths: Map<Text, Int>, day: Day, bought: Set<Text>) {
     expect worth == if bought.has(name) { 0 } else { worths.get_or_insert(name, worth) }
     expect (day.game.bargain.seller.guess.value(feature) == 0) == bought.has(name)
   }
-}
-
-fn dollars_in(row: Str) -> List<Int> {
-  row.words().filter_map(word => word.replace("$", "").to_int())
 }
 
 // Returns what's left of the purse and the credit.
