@@ -45,9 +45,9 @@ table Idle   | text: Str         | answer: Str {
 }
 
 // What the player means by a line.
-type Intent = offering(Deal) | accepting(Deal) | other_move | no_move
+type Intent = offering(Deal) | accepting(Deal) | going_back | other_move | no_move
 
-// What the player has been shown so far.
+// What the player has been shown so far. It only reads the screen, and leaves judging it to others.
 data Seen {
   stall: Stall,
   a: Deal,
@@ -59,14 +59,11 @@ data Seen {
   was_warned: Bool = false,
   held: Intent? = none,       // The last line was held back, to be said again.
   money: (Int, Int)? = none,  // The purse and the credit, by the player's own count.
-  typed: List<Text> = [],
 }
 
 fn Seen.new(stall: Stall, opening: Str, money: (Int, Int)? = none) -> Seen {
   a = printed_deal(opening, "A:", stall) else panic("no opening price")
-  var seen = Seen { stall, a, asked: [a], money }
-  seen.read(opening)
-  seen
+  Seen { stall, a, asked: [a], money }
 }
 
 // What a deal takes from the purse and from the credit.
@@ -109,10 +106,12 @@ fn Line.said(self, seen: Seen) -> (Text, Intent) {
     :accepts_b => ("accept b", if seen.b is some(b) { :accepting(b) } else { :no_move })
     :asks(feature) => ("ask {stall.name(feature)}", :other_move)
     :walks => ("walk", :other_move)
-    :goes_back => ("back", :no_move)
+    :goes_back => ("back", :going_back)
     :idles(idle) => (idle.text, :no_move)
   }
 }
+
+fn Line.is_insisted_on(self) -> Bool { self is not :prices_one(_, _) }
 
 fn in_full(stall: Stall, offer: Deal) -> (Text, Intent) {
   signs =
@@ -140,38 +139,23 @@ fn printed_deal(screen: Str, label: Str, stall: Stall) -> Deal? {
   Deal { terms: Terms { extras, delivery, payment }, price }
 }
 
-fn Seen.read(edit self, screen: Str) {
-  if screen.contains("We're closed") { expect @was_warned }
-  @was_warned = @was_warned or screen.contains("patience is nearly gone")
-  @a = printed_deal(screen, "A:", @stall) else return
-  last_b = replace(edit @b, printed_deal(screen, "B:", @stall))
-  if screen.contains("split the difference") {
-    is_outdone = last_b is some(b) and gives_no_more(b.terms, @a.terms) and @a.price <= b.price
-    expect @b == if is_outdone { none } else { last_b }
-  }
+fn is_call_back(screen: Str) -> Bool { screen.contains("split the difference") }
 
-  if @money is some((purse, credit)) {
-    remark = match (@is_short_for(@a), @b is some(b) and @is_short_for(b)) {
-      (false, false) => ""
-      (true, false) => " You can't pay for A."
-      (false, true) => " You can't pay for B."
-      (true, true) => " You can't pay for A or B."
-    }
-
-    expect screen.contains(")\nPurse ${purse}, credit ${credit}.{remark}\n")
-  }
-
-  @can_haggle = screen.contains("You have patience for")
-  @hear(@a)
-  if @b is some(b) { @hear(b) }
+// Whether the A and B on this screen are a counteroffer or a call-back, and not just shown again.
+fn Seen.is_new_quote(self, intent: Intent, screen: Str) -> Bool {
+  (intent is :offering(_) and @can_haggle) or is_call_back(screen)
 }
 
-fn Seen.hear(edit self, quote: Deal) {
-  for earlier in @asked {
-    if gives_no_more(quote.terms, earlier.terms) { expect quote.price <= earlier.price }
-  }
-
-  @asked.push_unique(quote)
+fn Seen.read(edit self, intent: Intent, screen: Str) {
+  @held = if screen.contains("Say it again") { intent } else { none }
+  @was_warned = @was_warned or screen.contains("patience is nearly gone")
+  @a = printed_deal(screen, "A:", @stall) else return
+  @b = printed_deal(screen, "B:", @stall)
+  @asked.push_unique(@a)
+  if @b is some(b) { @asked.push_unique(b) }
+  if @is_new_quote(intent, screen) { @start_afresh() }
+  if intent == :going_back { @steps_back += 1 }
+  @can_haggle = screen.contains("You have patience for")
 }
 
 fn Seen.start_afresh(edit self) {
@@ -180,93 +164,126 @@ fn Seen.start_afresh(edit self) {
   @steps_back = 0
 }
 
-// Returns the A that `back` should print.
-fn Seen.step_back(edit self) -> Deal? {
-  choices = @recent.filter(terms => terms != @b?.terms)
-  if choices.size == 1 { return none }
-  @steps_back += 1
-  var cheapest = Deal { terms: choices[@steps_back % choices.size], price: 0 }
-  while not @is_met_by(cheapest) { cheapest.price += 1 }
-  cheapest
+// A line, and all that came of it.
+data Reply {
+  line: Line,
+  intent: Intent,
+  screen: Text,
+  is_free: Bool,  // It left the bargain just as it was.
 }
 
-// Only a counteroffer or a call-back may change B, and only those and `back` may change A.
-fn Seen.read_answer(edit self, line: Line, intent: Intent, screen: Str) {
-  (a, b) = (printed_deal(screen, "A:", @stall), printed_deal(screen, "B:", @stall))
-  is_counter = intent is :offering(_) and @can_haggle and a is not none
-  has_quoted = is_counter or screen.contains("split the difference")
-  if line is :goes_back {
-    expect a == @step_back()
-    expect screen.starts_with(if a is none { "There's nothing to go back to." } else { "  A:" })
+// Judges a reply by what the player had seen before it, and by their own values.
+fn expect_fair_reply(seen: Seen, values: Values, reply: Reply) {
+  if reply.intent is :offering(asked) | :accepting(asked) and seen.is_short_for(asked) {
+    (purse, credit) = seen.money else panic("it's a day")
+    expect reply.screen.lines()[1..]
+      == ["You can't pay for that. Purse ${purse}, credit ${credit}."]
+    expect reply.is_free
+  } else if seen.held != reply.intent and doubt(seen, reply.intent, values) is some(warning) {
+    expect reply.screen.contains(warning) and reply.screen.count("Say it again") == 1
+    expect reply.is_free
+  } else {
+    expect not reply.screen.contains("Say it again")
+    expect_fair_outcome(seen, reply)
+    expect_fair_quotes(seen, reply.intent, reply.screen)
   }
-
-  if a is not none and not has_quoted { expect b == @b and (line is :goes_back or a == @a) }
-  @read(screen)
-  if has_quoted { @start_afresh() }
 }
-
-fn Seen.is_met_by(self, offer: Deal) -> Bool {
-  @asked.any(quote => gives_no_more(offer.terms, quote.terms) and offer.price >= quote.price)
-}
-
-fn Seen.is_too_late_for(self, offer: Deal) -> Bool { not @can_haggle and not @is_met_by(offer) }
 
 // The words that should hold a line back, unless it's being said again.
-fn Seen.doubt(self, intent: Intent, values: Values) -> Text? {
+fn doubt(seen: Seen, intent: Intent, values: Values) -> Text? {
   match intent {
-    :offering(offer) if @is_too_late_for(offer) => none
+    :offering(offer) if is_too_late(seen, offer) => none
     :offering(asked) | :accepting(asked) if asked.buyer_gain(values) < 0 => "worse for you"
     :offering(offer) => {
-      tags = Feature.all.filter(f => offer.terms.includes(f)).sum(f => @stall.tag(f))
+      tags = Feature.all.filter(f => offer.terms.includes(f)).sum(f => seen.stall.tag(f))
       if offer.price < tags.ceil_div(2) { "under half the tags" } else { none }
     }
-    :accepting(_) | :other_move | :no_move => none
+    :accepting(_) | :going_back | :other_move | :no_move => none
   }
 }
 
-fn type_line(edit game: Game, edit seen: Seen, line: Line) -> Text {
-  (text, intent) = line.said(seen)
-  before = game.bargain
-  var screen = game.respond(text)
-  seen.typed.push(text)
-  if intent is :offering(asked) | :accepting(asked) and seen.is_short_for(asked) {
-    (purse, credit) = seen.money else panic("it's a day")
-    expect screen.lines()[1..] == ["You can't pay for that. Purse ${purse}, credit ${credit}."]
-    expect game.bargain == before
-    seen.held = none
-    return screen
-  }
+fn meets_her_price(seen: Seen, offer: Deal) -> Bool {
+  seen.asked.any(quote => gives_no_more(offer.terms, quote.terms) and offer.price >= quote.price)
+}
 
-  if seen.held.take() != intent and seen.doubt(intent, before.market.buyer.values) is some(doubt) {
-    expect screen.contains(doubt) and screen.count("Say it again") == 1
-    expect game.bargain == before
-    if line is :prices_one(_, _) {
-      seen.held = intent
-      return screen
-    }
+fn is_too_late(seen: Seen, offer: Deal) -> Bool {
+  not seen.can_haggle and not meets_her_price(seen, offer)
+}
 
-    screen = game.respond(text)  // This player insists on any other line.
-    seen.typed.push(text)
-  }
-
-  expect not screen.contains("Say it again")
+// The deal, the counteroffer or the walkout is one that the line could lead to.
+fn expect_fair_outcome(seen: Seen, reply: Reply) {
+  screen = reply.screen
   struck = printed_deal(screen, "Result", seen.stall)
   expect screen.contains("shakes on it") == (struck is not none)
-  match intent {
+  match reply.intent {
     :accepting(quote) => { expect struck == quote }
-    :offering(offer) if not seen.is_too_late_for(offer) => {
-      if seen.is_met_by(offer) or struck is not none { expect struck == offer }
+    :offering(offer) if not is_too_late(seen, offer) => {
+      if meets_her_price(seen, offer) or struck is not none { expect struck == offer }
       if printed_deal(screen, "A:", seen.stall) is some(counter) {
         expect counter.terms == offer.terms and counter.price > offer.price
       }
     }
     :other_move => { expect struck is none }
-    :offering(_) | :no_move => { expect game.bargain == before }
+    :offering(_) | :going_back | :no_move => { expect reply.is_free }
   }
 
-  if line is :idles(idle) { expect screen.starts_with(idle.answer) }
-  seen.read_answer(line, intent, screen)
-  screen
+  if screen.contains("We're closed") { expect seen.was_warned }
+  if reply.line is :idles(idle) { expect screen.starts_with(idle.answer) }
+}
+
+// Only a counteroffer or a call-back may change B, and only those and `back` may change A.
+fn expect_fair_quotes(seen: Seen, intent: Intent, screen: Str) {
+  shown = printed_deal(screen, "A:", seen.stall)
+  if intent == :going_back {
+    expect shown == step_back(seen)
+    expect screen.starts_with(if shown is none { "There's nothing to go back to." } else { "  A:" })
+  }
+
+  a = shown else return
+  b = printed_deal(screen, "B:", seen.stall)
+  if not seen.is_new_quote(intent, screen) {
+    expect b == seen.b and (intent == :going_back or a == seen.a)
+  }
+
+  if is_call_back(screen) {
+    is_outdone =
+      seen.b is some(last) and gives_no_more(last.terms, a.terms) and a.price <= last.price
+    expect b == if is_outdone { none } else { seen.b }
+  }
+
+  expect_no_dearer(a, seen.asked)
+  if b is some(other) { expect_no_dearer(other, seen.asked + [a]) }
+  expect_true_money(seen, screen)
+}
+
+// Returns the A that `back` should print.
+fn step_back(seen: Seen) -> Deal? {
+  choices = seen.recent.filter(terms => terms != seen.b?.terms)
+  if choices.size == 1 { return none }
+  var cheapest = Deal { terms: choices[(seen.steps_back + 1) % choices.size], price: 0 }
+  while not meets_her_price(seen, cheapest) { cheapest.price += 1 }
+  cheapest
+}
+
+fn expect_no_dearer(quote: Deal, asked: [Deal]) {
+  for earlier in asked {
+    if gives_no_more(quote.terms, earlier.terms) { expect quote.price <= earlier.price }
+  }
+}
+
+// In a day, the purse and the credit come under A and B, with whichever can't be paid for.
+fn expect_true_money(seen: Seen, screen: Str) {
+  (purse, credit) = seen.money else return
+  a = printed_deal(screen, "A:", seen.stall) else panic("no A")
+  b = printed_deal(screen, "B:", seen.stall)
+  remark = match (seen.is_short_for(a), b is some(other) and seen.is_short_for(other)) {
+    (false, false) => ""
+    (true, false) => " You can't pay for A."
+    (false, true) => " You can't pay for B."
+    (true, true) => " You can't pay for A or B."
+  }
+
+  expect screen.contains(")\nPurse ${purse}, credit ${credit}.{remark}\n")
 }
 
 fn dollars_in(row: Str) -> List<Int> {
@@ -362,21 +379,52 @@ fn expect_fair_debrief(screen: Str, setup: Market, seen: Seen) {
   expect rows.size <= 4
 }
 
+// Types lines into a game, and has each reply judged.
+data Player {
+  game: Game,
+  seen: Seen,
+  screen: Text,  // The latest.
+  typed: List<Text> = [],
+  last_line: Line? = none,
+}
+
+fn Player.new(take game: Game, opening: Str, money: (Int, Int)? = none) -> Player {
+  seen = Seen(game.bargain.market.stall, opening, money)
+  expect_true_money(seen, opening)
+  Player { game, seen, screen: opening }
+}
+
+fn Player.type_once(edit self, line: Line) {
+  (text, intent) = line.said(@seen)
+  before = @game.bargain
+  @screen = @game.respond(text)
+  @typed.push(text)
+  @last_line = line
+
+  reply = Reply { line, intent, screen: @screen, is_free: @game.bargain == before }
+  expect_fair_reply(@seen, before.market.buyer.values, reply)
+  @seen.read(intent, @screen)
+}
+
+// Stops when the bargain ends.
+fn Player.play(edit self, lines: [Line]) {
+  for line in lines {
+    if @game.is_over() { return }
+    @type_once(line)
+    if @seen.held is not none and line.is_insisted_on() { @type_once(line) }
+  }
+}
+
 // Returns the last line that was played, and the screen that ended the game.
 fn play(seed: u64, lines: [Line]) -> (Line?, Text) {
   setup = Market(seed)
-  var game = Game(setup), screen = game.opening(), last: Line? = none
-  var seen = Seen(setup.stall, screen)
-  for line in lines {
-    if game.is_over() { break }
-    screen = type_line(edit game, edit seen, line)
-    last = line
-  }
-
-  if not game.is_over() { screen = game.abandon() }
-  expect_fair_debrief(screen, setup, seen)
-  expect game.bargain.market == setup
-  (last, screen)
+  game = Game(setup)
+  var player = Player(game, game.opening())
+  player.play(lines)
+  screen = if player.game.is_over() { player.screen } else { player.game.abandon() }
+  expect_fair_debrief(screen, setup, player.seen)
+  expect player.game.bargain.market == setup
+  (player.last_line, screen)
 }
 
 test "whatever is typed, what's printed keeps the rules" (seed: u64, lines: List<Line>) {
@@ -459,23 +507,22 @@ test "games keep the rules when the player keeps going back" {
 test "she answers as if the player had never gone back, and had spelled each offer out" {
   var replies = List<Text>()
   for seed in 0..200 {
-    var rng = random.new(u64(5000 + seed)), game = Game(Market(u64(seed))), plain = copy game
-    stall = game.bargain.market.stall
-    var seen = Seen(stall, game.opening())
+    var rng = random.new(u64(5000 + seed)), plain = Game(Market(u64(seed)))
+    var player = Player(plain, plain.opening())
     offers = List.filled_by(2 + seed % 4, _ => Line.adds(35, Feature.all[rng.below(9)]))
     for line in with_backs(edit rng, offers + [Line.walks, Line.walks]) {
-      if game.is_over() { break }
-      (text, intent) = line.said(seen)
-      screen = game.respond(text)
-      seen.read(screen)
+      if player.game.is_over() { break }
+      (text, intent) = line.said(player.seen)
+      player.type_once(line)
       if line is :goes_back {
         _ = plain.respond("look")  // Either is a line in between, for a move that was held back.
         continue
       }
 
+      stall = player.seen.stall
       spelled_out = if intent is :offering(offer) { in_full(stall, offer).0 } else { text }
-      expect plain.respond(spelled_out) == screen and plain.bargain == game.bargain
-      replies.push(screen)
+      expect plain.respond(spelled_out) == player.screen and plain.bargain == player.game.bargain
+      replies.push(player.screen)
     }
   }
 
@@ -495,18 +542,14 @@ test "playing again for the best missed terms misses nothing" (seed: u64) {
 // Judges the day's open stall as a game of its own, and then types the same lines into the day.
 // Returns the screen that ended the bargain, and what the day added to it.
 fn visit(edit day: Day, money: (Int, Int), lines: [Line]) -> (Text, Text) {
-  var game = copy day.game, screen = day.opening()
-  setup = game.bargain.market
-  var seen = Seen(setup.stall, screen, money)
-  for line in lines + [Line.walks, Line.walks] {
-    if not game.is_over() { screen = type_line(edit game, edit seen, line) }
-  }
+  var player = Player(day.game, day.opening(), money)
+  player.play(lines + [Line.walks, Line.walks])
+  expect_fair_debrief(player.screen, day.game.bargain.market, player.seen)
 
-  expect_fair_debrief(screen, setup, seen)
   var reply = ""
-  for text in seen.typed { reply = day.respond(text) }
-  added = reply.strip_prefix(screen) else panic("the day played it differently")
-  (screen, added)
+  for text in player.typed { reply = day.respond(text) }
+  added = reply.strip_prefix(player.screen) else panic("the day played it differently")
+  (player.screen, added)
 }
 
 // Checks that a stall's things are worth what they were before, and notes the new ones.
