@@ -415,8 +415,10 @@ fn Player.play(edit self, lines: [Line]) {
   }
 }
 
-// Returns the last line that was played, and the screen that ended the game.
-fn play(seed: u64, lines: [Line]) -> (Line?, Text) {
+// The last line that was played, and the screen that ended the game.
+data Finish { line: Line?, screen: Text }
+
+fn play(seed: u64, lines: [Line]) -> Finish {
   setup = Market(seed)
   game = Game(setup)
   var player = Player(game, game.opening())
@@ -424,7 +426,31 @@ fn play(seed: u64, lines: [Line]) -> (Line?, Text) {
   screen = if player.game.is_over() { player.screen } else { player.game.abandon() }
   expect_fair_debrief(screen, setup, player.seen)
   expect player.game.bargain.market == setup
-  (player.last_line, screen)
+  Finish { line: player.last_line, screen }
+}
+
+// The lines that struck a deal.
+fn closing_lines(games: [Finish]) -> List<Line> {
+  games.filter(game => game.screen.contains("shakes on it")).filter_map(game => game.line)
+}
+
+// A series plays the stalls from 0 up, with lines drawn from the seeds from `first_seed` up. Those
+// are clear of the stalls' own seeds, so that the lines don't echo a stall's draws, and of each
+// other, so that no two series type the same lines.
+table Series       | size: Int | first_seed: Int {
+  long_games       | 400       | 1000
+  call_backs       | 200       | 2000
+  long_days        | 150       | 3000
+  games_going_back | 200       | 4000
+  spelled_out      | 200       | 5000
+  days_going_back  | 50        | 6000
+}
+
+fn Series.run<T>(self, at_stall: fn(u64, edit Rng) -> T) -> List<T> {
+  List.filled_by(@size, number => {
+    var rng = random.new(u64(@first_seed + number))
+    at_stall(u64(number), edit rng)
+  })
 }
 
 test "whatever is typed, what's printed keeps the rules" (seed: u64, lines: List<Line>) {
@@ -451,35 +477,35 @@ fn patient_line(edit rng: Rng) -> Line {
   }
 }
 
-test "long games keep the rules, and end in every way" {
-  var endings = List<(Line?, Text)>()
-  for seed in 0..400 {
-    var rng = random.new(u64(1000 + seed))
-    endings.push(play(u64(seed), List.filled_by(30, _ => patient_line(edit rng))))
-  }
+fn patient_lines(edit rng: Rng, count: Size = 30) -> List<Line> {
+  List.filled_by(count, _ => patient_line(edit rng))
+}
 
-  deals = endings.filter(((_, screen)) => screen.contains("shakes on it")).filter_map(end => end.0)
+test "long games keep the rules, and end in every way" {
+  games = Series.long_games.run((seed, edit rng) => play(seed, patient_lines(edit rng)))
+  deals = closing_lines(games)
   expect deals.count(line => line is :accepts) >= 20
   expect deals.count(line => line is :accepts_b) >= 20
   expect deals.count(line => line is :meets(_)) >= 20
   expect deals.count(line => line is :nudges(_) | :adds(_, _) | :drops(_, _)) >= 20
   expect deals.count(line => line is :nudges_b(_)) >= 5
   expect deals.count(line => line is :throws_in(_)) >= 5
-  expect endings.count(((_, screen)) => screen.contains("We're closed")) >= 20
-  expect endings.count(((_, screen)) => screen.contains("You walk off")) >= 20
-  expect endings.count(((_, screen)) => screen.contains("Patience left: you 0")) >= 20
+  expect games.count(game => game.screen.contains("We're closed")) >= 20
+  expect games.count(game => game.screen.contains("You walk off")) >= 20
+  expect games.count(game => game.screen.contains("Patience left: you 0")) >= 20
 }
 
-// Drawn lines seldom earn a call-back, so these games begin by haggling politely and walking.
-test "games keep the rules after a call-back" {
-  var deals = List<Line>()
-  for seed in 0..200 {
-    var rng = random.new(u64(2000 + seed))
-    opening: List<Line> = [:adds(30, Feature.all[seed % 9]), :nudges(30), :walks]
-    (last, screen) = play(u64(seed), opening + List.filled_by(30, _ => patient_line(edit rng)))
-    if screen.contains("shakes on it") and last is some(line) { deals.push(line) }
-  }
+// Drawn lines seldom earn a call-back, so this haggles politely over one thing and then walks.
+fn angling_for_call_back(seed: u64) -> List<Line> {
+  [:adds(30, Feature.all[Int(seed % 9)]), :nudges(30), :walks]
+}
 
+test "games keep the rules after a call-back" {
+  games = Series.call_backs.run((seed, edit rng) => {
+    play(seed, angling_for_call_back(seed) + patient_lines(edit rng))
+  })
+
+  deals = closing_lines(games)
   expect deals.count(line => line is :accepts_b) >= 10
   expect deals.count(line => line is :meets(_)) >= 10
   expect deals.count(line => line is :nudges_b(_)) >= 5
@@ -491,41 +517,47 @@ fn with_backs(edit rng: Rng, lines: [Line]) -> List<Line> {
 }
 
 test "games keep the rules when the player keeps going back" {
-  var deals = List<Line>()
-  for seed in 0..200 {
-    var rng = random.new(u64(4000 + seed))
-    lines = List.filled_by(30, _ => patient_line(edit rng))
-    opening: List<Line> = [:adds(30, Feature.all[seed % 9]), :nudges(30), :walks]
-    (last, screen) = play(u64(seed), opening[..seed % 4] + with_backs(edit rng, lines))
-    if screen.contains("shakes on it") and last is some(line) { deals.push(line) }
-  }
+  games = Series.games_going_back.run((seed, edit rng) => {
+    // She has then quoted anything from just her opening price to a call-back.
+    opening = angling_for_call_back(seed)[..Int(seed % 4)]
+    lines = patient_lines(edit rng)
+    play(seed, opening + with_backs(edit rng, lines))
+  })
 
+  deals = closing_lines(games)
   expect deals.count(line => line is :accepts) >= 10
   expect deals.count(line => line is :nudges(_) | :adds(_, _) | :drops(_, _)) >= 10
 }
 
-test "she answers as if the player had never gone back, and had spelled each offer out" {
-  var replies = List<Text>()
-  for seed in 0..200 {
-    var rng = random.new(u64(5000 + seed)), plain = Game(Market(u64(seed)))
-    var player = Player(plain, plain.opening())
-    offers = List.filled_by(2 + seed % 4, _ => Line.adds(35, Feature.all[rng.below(9)]))
-    for line in with_backs(edit rng, offers + [Line.walks, Line.walks]) {
-      if player.game.is_over() { break }
-      (text, intent) = line.said(player.seen)
-      player.type_once(line)
-      if line is :goes_back {
-        _ = plain.respond("look")  // Either is a line in between, for a move that was held back.
-        continue
-      }
-
-      stall = player.seen.stall
-      spelled_out = if intent is :offering(offer) { in_full(stall, offer).0 } else { text }
-      expect plain.respond(spelled_out) == player.screen and plain.bargain == player.game.bargain
-      replies.push(player.screen)
+// Plays the lines beside a game with no `back` and each offer in full. Returns what both replied.
+fn replies_either_way(seed: u64, lines: [Line]) -> List<Text> {
+  var plain = Game(Market(seed)), replies = List<Text>()
+  var player = Player(plain, plain.opening())
+  for line in lines {
+    if player.game.is_over() { break }
+    (text, intent) = line.said(player.seen)
+    player.type_once(line)
+    if line is :goes_back {
+      _ = plain.respond("look")  // Either is a line in between, for a move that was held back.
+      continue
     }
+
+    stall = player.seen.stall
+    spelled_out = if intent is :offering(offer) { in_full(stall, offer).0 } else { text }
+    expect plain.respond(spelled_out) == player.screen and plain.bargain == player.game.bargain
+    replies.push(player.screen)
   }
 
+  replies
+}
+
+test "she answers as if the player had never gone back, and had spelled each offer out" {
+  games = Series.spelled_out.run((seed, edit rng) => {
+    offers = List.filled_by(2 + Int(seed % 4), _ => Line.adds(35, Feature.all[rng.below(9)]))
+    replies_either_way(seed, with_backs(edit rng, offers + [Line.walks, Line.walks]))
+  })
+
+  replies = games.flat_map(game => game)
   for outcome in ["shakes on it", "split the difference", "You walk off", "She's annoyed"] {
     expect replies.count(reply => reply.contains(outcome)) >= 10
   }
@@ -533,10 +565,9 @@ test "she answers as if the player had never gone back, and had spelled each off
 
 // Drawn lines hardly ever hit on the best terms.
 test "playing again for the best missed terms misses nothing" (seed: u64) {
-  (_, walkout) = play(seed, [:walks])
+  walkout = play(seed, [:walks]).screen
   best = printed_deal(walkout, "Missed", Market(seed).stall) else panic("there's always a deal")
-  (_, screen) = play(seed, [:offers(0, best.terms), :accepts])
-  expect screen.contains("You missed nothing")
+  expect play(seed, [:offers(0, best.terms), :accepts]).screen.contains("You missed nothing")
 }
 
 // Judges the day's open stall as a game of its own, and then types the same lines into the day.
@@ -600,25 +631,23 @@ test "whatever is typed in a day, what's printed keeps the rules" (
 fn shopping(edit rng: Rng) -> List<Line> {
   wishes: [Feature; 3] = [:teapot, :half, :later]
   opening: List<Line> = [:adds(40, wishes[rng.below(3)])]
-  opening + List.filled_by(6, _ => patient_line(edit rng)) + [Line.accepts_b, Line.accepts]
+  opening + patient_lines(edit rng, 6) + [Line.accepts_b, Line.accepts]
+}
+
+fn day_of_shopping(edit rng: Rng) -> [List<Line>; 3] {
+  [shopping(edit rng), shopping(edit rng), shopping(edit rng)]
 }
 
 test "long days keep the rules, and often run short of money" {
-  var left = List<(Int, Int)>()
-  for seed in 0..150 {
-    var rng = random.new(u64(3000 + seed))
-    left.push(play_day(u64(seed), [shopping(edit rng), shopping(edit rng), shopping(edit rng)]))
-  }
-
+  left = Series.long_days.run((seed, edit rng) => play_day(seed, day_of_shopping(edit rng)))
   expect left.count(((purse, _)) => purse < 60) >= 20
   expect left.count(((_, credit)) => credit < 60) >= 20
 }
 
 test "days keep the rules when the player keeps going back" {
-  for seed in 0..50 {
-    var rng = random.new(u64(6000 + seed))
-    var stalls = [shopping(edit rng), shopping(edit rng), shopping(edit rng)]
+  _ = Series.days_going_back.run((seed, edit rng) => {
+    var stalls = day_of_shopping(edit rng)
     for edit lines in stalls { lines = with_backs(edit rng, lines) }
-    _ = play_day(u64(seed), stalls)
-  }
+    play_day(seed, stalls)
+  })
 }
