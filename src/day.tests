@@ -1,9 +1,4 @@
-// Returns the answer to the last line.
-fn Day.typing(edit self, lines: [Str]) -> Text {
-  var screen = ""
-  for line in lines { screen = @respond(line) }
-  screen
-}
+import ./typing { after, to_call_back, to_cash_suggestion, to_second_counter }
 
 fn Day.worth(self, name: Str) -> Int {
   setup = @game.bargain.market
@@ -58,8 +53,8 @@ test "the first stall explains the day, and a later one has heard of you" {
 }
 
 test "the next stall opens however a bargain ends, unless the player quits" {
-  var day = Day(1)
-  expect day.typing(["10", "10", "10", "10", "10", "10"]).starts_with("\"We're closed.\"")
+  var day = after(Day(1), ["10", "10", "10", "10", "10"])
+  expect day.respond("10").starts_with("\"We're closed.\"")
   expect day.stall_number == 2 and not day.is_over()
 
   var silent = copy day
@@ -70,8 +65,7 @@ test "the next stall opens however a bargain ends, unless the player quits" {
 }
 
 test "things keep their first worth, and a good that was bought is worth nothing" {
-  var day = Day(1)
-  _ = day.typing(["75 with portrait tonight", "90", "walk", "107"])
+  var day = after(Day(1), to_call_back + ["107"])
   expect ["teapot", "portrait", "owl", "tonight", "later"].map(name => day.worth(name))
     == [11, 0, 17, 39, 20]
   _ = day.respond("accept")
@@ -79,21 +73,19 @@ test "things keep their first worth, and a good that was bought is worth nothing
 }
 
 test "the third merchant knows what was bought from the first" {
-  var day = Day(2)
-  _ = day.typing(["170 with teapot", "walk"])
+  day = after(Day(2), ["170 with teapot", "walk"])
   expect day.worth("teapot") == 0 and day.game.bargain.seller.guess.value(:teapot) == 0
 }
 
 test "each deal comes out of the purse and credit for the rest of the day" {
-  var day = Day(3)
-  expect day.typing(["301 half", "301 half"]).contains("\nPurse $99, credit $0.\n")
+  var day = after(Day(3), ["301 half"])
+  expect day.respond("301 half").contains("\nPurse $99, credit $0.\n")
   expect day.respond("accept").contains("\nPurse $4, credit $0. You can't pay for A.\n")
   expect day.respond(each("1 later", "5")).ends_with("that. Purse $4, credit $0.\n")
 }
 
 test "if nobody has heard an offer or a question, she plays as she does alone" {
-  var day = Day(2), alone = Game(Market(4))
-  _ = day.typing(["accept", "accept", "accept"])
+  var day = after(Day(2), ["accept", "accept", "accept"]), alone = Game(Market(4))
   for line in ["90 with birdcage mirror later", "100 without mirror birdcage"] {
     _ = day.respond(line)
     _ = alone.respond(line)
@@ -105,10 +97,10 @@ test "if nobody has heard an offer or a question, she plays as she does alone" {
 }
 
 test "back keeps to this stall's terms, and includes those that can't be paid for" {
-  var day = Day(1)
-  expect day.typing(["75 with portrait tonight", "90", "accept", "back"])
-    == "There's nothing to go back to.\n"
-  expect day.typing(["95", "100", "back"]).lines() == [
+  var day = after(Day(1), to_second_counter + ["accept"])
+  expect day.respond("back") == "There's nothing to go back to.\n"
+  day = after(day, ["95", "100"])
+  expect day.respond("back").lines() == [
     "  A: $129 for telescope, tonight, cash (you +$37)",
     "  B: $119 for telescope, carry, later (you +$28)",
     "Purse $125, credit $150. You can't pay for A.",
@@ -121,8 +113,7 @@ test "back keeps to this stall's terms, and includes those that can't be paid fo
 }
 
 test "a line that breaks a rule about wording gets that answer, whatever the player can pay" {
-  var day = Day(23)
-  _ = day.typing(["75 later", "85"])
+  var day = after(Day(23), to_cash_suggestion)
   before = day
   for line in ["no b, 150", "300? no!"] {
     expect day.respond(line)
@@ -135,7 +126,6 @@ test "a line that breaks a rule about wording gets that answer, whatever the pla
 }
 
 test "the line after a bargain ends is played at the next stall" {
-  var day = Day(1)
-  _ = day.typing(["75 with portrait tonight", "90", "walk", "107"])
+  var day = after(Day(1), to_call_back + ["107"])
   expect day.respond("accept").contains("$115 for telescope, carry, cash\n  Missed")
 }

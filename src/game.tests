@@ -1,4 +1,7 @@
 import ./fixtures { bluffing, offer, sample, with_funds }
+import ./typing {
+  after, to_call_back, to_cash_suggestion, to_clock_counter, to_first_counter, to_second_counter,
+}
 
 const loss_warning = "That's worse for you than walking away. Say it again if you mean it."
 const low_warning = "That's the whole price, and under half the tags. Say it again if you mean it."
@@ -95,40 +98,36 @@ test "control characters aren't echoed" {
   expect not game.respond("\u{1b}[2J").contains("\u{1b}")
 }
 
-// Plays the lines at stall 1, once her quote is $136 for trunk + portrait, tonight, cash.
-fn at_stall_one(lines: [Str]) -> Bargain {
-  var game = Game(Market(1))
-  _ = game.respond("75 with portrait tonight")
-  for line in lines { _ = game.respond(line) }
-  game.bargain
-}
-
 test "turning her down doesn't give up the thing that's asked for" {
-  played = at_stall_one([each("no, the portrait for 115", "no, tonight for 115")])
+  start = after(Game(Market(1)), to_first_counter)
+  played = after(start, [each("no, the portrait for 115", "no, tonight for 115")]).bargain
   expect played.ending is none
-  expect played == at_stall_one(["115"])
+  expect played == after(start, ["115"]).bargain
 }
 
 test "half in cash isn't taken for all in cash" {
-  expect at_stall_one([each("130, pay half in cash", "130, pay half later")]) == at_stall_one([])
+  start = after(Game(Market(1)), to_first_counter)
+  line = each("130, pay half in cash", "130, pay half later")
+  expect after(start, [line]).bargain == start.bargain
 }
 
 test "asking her to drop $10 isn't an offer of $10" {
-  played = at_stall_one(["drop 10", "drop 10", "plus 5", "plus 5"])
+  start = after(Game(Market(1)), to_first_counter)
+  played = after(start, ["drop 10", "drop 10", "plus 5", "plus 5"]).bargain
   expect played.ending is none
-  expect played == at_stall_one([])
+  expect played == start.bargain
 }
 
 test "a price that was meant for one thing is held back before it can insult her" {
-  var game = Game(Market(1))
-  _ = game.respond("75 with portrait tonight")
+  var game = after(Game(Market(1)), to_first_counter)
+  before = game.bargain
   expect game.respond("add the teapot for 10").lines()
     == ["  $10 for trunk + teapot + portrait, tonight, cash (you +$155)", low_warning]
   expect game.respond("throw in the teapot for 5").lines()
     == ["  $5 for trunk + teapot + portrait, tonight, cash (you +$160)", low_warning]
-  expect game.bargain == at_stall_one([])
+  expect game.bargain == before
 
-  for line in ["90", "105", "accept"] { _ = game.respond(line) }
+  game = after(game, ["90", "105", "accept"])
   expect game.bargain.ending == :struck(offer(116, [:fourth_extra, :tonight]))
 }
 
@@ -161,14 +160,8 @@ test "a very low offer that also loses money gets only that warning, and needs o
   expect game.respond("30").contains("She's offended")
 }
 
-fn after(seed: u64, lines: [Str]) -> Game {
-  var game = Game(Market(seed))
-  for line in lines { _ = game.respond(line) }
-  game
-}
-
 test "after a call-back, offering her price is like accepting, and less is turned away" {
-  var game = after(1, ["75 with portrait tonight", "90", "walk"])
+  var game = after(Game(Market(1)), to_call_back)
   var accepting = copy game
   for line in ["10", "106", "107 with teapot"] {
     expect game.respond(line).lines() == [
@@ -184,12 +177,8 @@ test "after a call-back, offering her price is like accepting, and less is turne
 
 // She has quoted $80 for the trunk, $125 with the portrait tonight, and $160 with the teapot too.
 fn out_of_patience() -> Game {
-  var game = after(1, ["75 with portrait tonight", "90"])
-  for subject in ["teapot", "clock", "mirror", "delivery", "payment"] {
-    _ = game.respond("ask {subject}")
-  }
-
-  game
+  questions = ["ask teapot", "ask clock", "ask mirror", "ask delivery", "ask payment"]
+  after(Game(Market(1)), to_second_counter + questions)
 }
 
 test "her earlier prices stand when the player's patience is gone" {
@@ -215,9 +204,7 @@ fn with_very_low_b(patience: market.Patience) -> Game {
   var setup = bluffing
   setup.stall.goods[1].tag = 200
   setup.buyer.patience = patience
-  var game = Game(setup)
-  for line in ["50", "56", "60", "64"] { _ = game.respond(line) }
-  game
+  after(Game(setup), ["50", "56", "60", "64"])
 }
 
 test "her own price under half the tags is only held back as an offer, while haggling" {
@@ -231,7 +218,7 @@ test "her own price under half the tags is only held back as an offer, while hag
 }
 
 test "B outlasts a call-back, and isn't pitched again" {
-  var game = after(1, ["48", "58"])
+  var game = after(Game(Market(1)), ["48", "58"])
   last_word = [
     "  A: $67 for trunk, carry, cash (you +$10)",
     "  B: $96 for trunk, tonight, cash (you +$20)",
@@ -246,7 +233,7 @@ test "B outlasts a call-back, and isn't pitched again" {
 }
 
 test "B goes if the call-back gives all that it does for no more" {
-  var game = after(20, ["99 with banjo teapot"])
+  var game = after(Game(Market(20)), ["99 with banjo teapot"])
   expect game.respond("109").contains("B: $172 for armchair + banjo, carry, cash")
   expect game.respond("walk").lines()[1..] == [
     "  A: $160 for armchair + teapot + banjo, carry, cash (you +$62)",
@@ -259,7 +246,7 @@ test "B goes if the call-back gives all that it does for no more" {
 
 test "a B that gives less than the call-back stays if it's a dollar cheaper" {
   (price, b) = each(("113", 155), ("114", 153))
-  var game = after(20, ["99 with banjo teapot"])
+  var game = after(Game(Market(20)), ["99 with banjo teapot"])
   expect game.respond(price).contains("B: ${b} for armchair + banjo")
   last_word = game.respond("walk")
   expect last_word.contains("A: $154 for armchair + teapot + banjo")
@@ -304,8 +291,7 @@ test "a deal that can't be paid for is a line in between" {
 }
 
 test "a late offer that can't be paid for is refused as that, whether or not it meets her price" {
-  var game = Game(with_funds(Market(1), 250, 150))
-  for line in ["75 with portrait tonight", "90", "walk"] { _ = game.respond(line) }
+  var game = after(Game(with_funds(Market(1), 250, 150)), to_call_back)
   before = game.bargain
   expect game.respond(each("251", "251 with mirror")).lines()[1..]
     == ["You can't pay for that. Purse $250, credit $150."]
@@ -323,7 +309,7 @@ test "the help lists back" {
 }
 
 test "back steps from the latest terms to the oldest, and then comes round" {
-  var game = after(1, ["75 with portrait tonight", "90"])
+  var game = after(Game(Market(1)), to_second_counter)
   before = game.bargain
   for (line, a) in [
     ("back", "$160 for trunk + teapot + portrait, tonight, cash (you +$5)"),
@@ -339,14 +325,14 @@ test "back steps from the latest terms to the oldest, and then comes round" {
 }
 
 test "there's nothing to go back to if she has only quoted the terms in A and B" {
-  var game = each(after(1, []), after(1, ["45"]))
+  var game = each(Game(Market(1)), after(Game(Market(1)), ["45"]))
   before = game
   expect game.respond("back") == nothing_earlier
   expect game == before
 }
 
 test "earlier terms come down to what she has since asked for more, and can be had for that" {
-  var game = after(20, ["99 with banjo teapot"])
+  var game = after(Game(Market(20)), ["99 with banjo teapot"])
   expect game.respond("109").contains("B: $172 for armchair + banjo, carry, cash")
   expect game.respond("walk").contains("A: $160 for armchair + teapot + banjo, carry, cash")
   expect game.respond("back").starts_with("  A: $160 for armchair + banjo, carry, cash")
@@ -355,7 +341,7 @@ test "earlier terms come down to what she has since asked for more, and can be h
 }
 
 test "check, look and accept use the A that's shown, which outlasts a question" {
-  var game = after(1, ["75 with portrait tonight", "90", "96 with clock"])
+  var game = after(Game(Market(1)), to_clock_counter)
   a = "  A: $125 for trunk + portrait, tonight, cash (you +$29)"
   expect game.respond("back").lines() == [a, "You have patience for 4 more turns."]
   expect game.respond("check 110") == "  $110 for trunk + portrait, tonight, cash (you +$44)\n"
@@ -368,7 +354,7 @@ test "check, look and accept use the A that's shown, which outlasts a question" 
 }
 
 test "back skips B and leaves it alone, and is a line in between" {
-  var game = after(1, ["back", "75 with portrait tonight"])
+  var game = after(Game(Market(1)), ["back"] + to_first_counter)
   (oldest, latest) = (game.respond("back"), game.respond("back"))
   rest = "  B: $160 for trunk + teapot + portrait, tonight, cash (you +$5)\n"
     + "You have patience for 6 more turns.\n"
@@ -390,7 +376,7 @@ test "back is a line in between even with nothing to go back to" {
 }
 
 test "an offer starts from the A that's shown, and her counteroffer starts the stepping afresh" {
-  var game = after(1, ["75 with portrait tonight", "90", "96 with clock"])
+  var game = after(Game(Market(1)), to_clock_counter)
   var spelled_out = copy game
   _ = game.respond("back")
   expect game.respond("98") == spelled_out.respond("98 without clock")
@@ -403,8 +389,8 @@ test "an offer starts from the A that's shown, and her counteroffer starts the s
 }
 
 test "going back changes neither the call-back nor the cards on the table" {
-  var game = after(1, ["75 with portrait tonight", "90", "back", "back"])
-  var plain = after(1, ["75 with portrait tonight", "90"])
+  var game = after(Game(Market(1)), to_second_counter + ["back", "back"])
+  var plain = after(Game(Market(1)), to_second_counter)
   expect game.respond("walk") == plain.respond("walk")
   last_word = "That's her last word. Accept, or walk."
   expect game.respond("back").lines()
@@ -414,8 +400,7 @@ test "going back changes neither the call-back nor the cards on the table" {
 }
 
 test "an earlier B can be gone back to and accepted when the player's patience is gone" {
-  var game = after(1, ["45", "50"])
-  for _ in 0..5 { _ = game.respond("ask teapot") }
+  var game = after(Game(Market(1)), ["45", "50"] + List.filled(5, "ask teapot"))
   shown = game.respond("back")
   expect shown.lines() == [
     "  A: $91 for trunk + portrait, carry, cash (you +$24)",
@@ -437,7 +422,7 @@ fn Game.expect_refusal(edit self, line: Str, answer: Str) {
 const stray_no = "She can't tell what you're turning down. Say only what you're offering."
 
 test "turning her price down doesn't buy at that price, even after her last word" {
-  var game = after(1, ["75 with portrait tonight"])
+  var game = after(Game(Market(1)), to_first_counter)
   for line in ["136? no!", "b? 160? no!", "no 136", "tonight? no, 130", "check 130? no!"] {
     game.expect_refusal(line, stray_no)
   }
@@ -450,7 +435,7 @@ test "turning her price down doesn't buy at that price, even after her last word
 }
 
 test "turning down B or cash doesn't offer it" {
-  var game = after(23, ["75 later", "85"])
+  var game = after(Game(Market(23)), to_cash_suggestion)
   for line in ["no b, 150", "b? no, 150", "no b, a 150", "cash? no, 150"] {
     game.expect_refusal(line, stray_no)
   }
@@ -462,7 +447,7 @@ test "turning down B or cash doesn't offer it" {
 const nothing_named = "Name the thing that you want to add or drop."
 
 test "asking her to add or drop \"it\" doesn't strike a deal that ignores the request" {
-  var game = after(1, ["75 with portrait tonight", "90", "105"])
+  var game = after(Game(Market(1)), to_second_counter + ["105"])
   for line in ["116 and throw it in", "116, the portrait, drop it", "check 130 add it"] {
     game.expect_refusal(line, nothing_named)
   }
@@ -472,7 +457,7 @@ test "asking her to add or drop \"it\" doesn't strike a deal that ignores the re
 }
 
 test "doing without B doesn't offer for B" {
-  var game = after(23, ["75 later", "85"])
+  var game = after(Game(Market(23)), to_cash_suggestion)
   game.expect_refusal("150 without b", nothing_named)
 }
 
@@ -491,7 +476,7 @@ test "asking for delivery doesn't strike a deal without it" {
 }
 
 test "a time to pay isn't taken for a time to deliver, nor the other way round" {
-  var game = after(1, ["75 with portrait tonight"])
+  var game = after(Game(Market(1)), to_first_counter)
   for line in ["130 pay saturday", "pay 130 saturday", "130 pay half saturday"] {
     game.expect_refusal(line, paying_by_time)
   }
@@ -504,7 +489,7 @@ test "a time to pay isn't taken for a time to deliver, nor the other way round" 
 }
 
 test "lines that keep the rules about wording are understood" {
-  var game = after(1, ["75 with portrait tonight"])
+  var game = after(Game(Market(1)), to_first_counter)
   for (line, appraisal) in [
     ("no, no, 130", "$130 for trunk + portrait, tonight, cash (you +$24)"),
     ("no - 130", "$130 for trunk + portrait, tonight, cash (you +$24)"),
@@ -529,7 +514,7 @@ test "only the same kind of move confirms one, and a refusal is a line in betwee
 }
 
 test "an offer above her price is struck with no warning" {
-  var game = after(1, ["75 with portrait tonight"])
+  var game = after(Game(Market(1)), to_first_counter)
   _ = game.respond("150")
   expect game.bargain.ending == :struck(offer(150, [:fourth_extra, :tonight]))
 }

@@ -1,5 +1,6 @@
 // These tests run the real main on a simulated machine.
 import server/scenarios { run_command }
+import ./typing { to_call_back }
 
 fn with_tool(scene: fn()) { scenarios.run(main, autostart: false, scene) }
 
@@ -53,18 +54,8 @@ fn day_summary(seed: u64, lines: [Str]) -> Text {
 
 test "a day where the purse runs low" with scenarios {
   with_tool(() => {
-    summary = day_summary(1, [
-      "75 with portrait tonight",
-      "90",
-      "walk",
-      "107",
-      "accept",
-      "accept",
-      "accept",
-      "95",
-      "check 95 later",
-      "walk",
-    ])
+    lines = ["107", "accept", "accept", "accept", "95", "check 95 later", "walk"]
+    summary = day_summary(1, to_call_back + lines)
     expect summary == """
         Result  +$47  +$33  $107 for trunk + portrait, tonight, cash
         Missed  +$53  +$38  $114 for trunk + clock + portrait, tonight, cash
@@ -218,8 +209,7 @@ test "gossip follows a walkout, and quitting ends the day" with scenarios {
 
 test "a day where a late offer empties the purse" with scenarios {
   with_tool(() => {
-    summary =
-      day_summary(1, ["75 with portrait tonight", "90", "walk", "251", "250", "250", "quit"])
+    summary = day_summary(1, to_call_back + ["251", "250", "250", "quit"])
     expect summary == """
         Result  -$96  +$176  $250 for trunk + portrait, tonight, cash
         Missed  -$93  +$178  $270 for trunk + clock + portrait, tonight, half
