@@ -1,5 +1,5 @@
 // Puts the words of an offer in every order, whether or not that makes sense, and judges each line
-// by the rules about wording in README.md. phrasing.tests has the lines whose meaning is known.
+// by the rules about wording in README.md. Lines that make sense are in known_meanings.tests.
 import random
 import ./command
 import ./deal { Deal, Terms }
