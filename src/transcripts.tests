@@ -18,6 +18,39 @@ fn expect_transcript(seed: u64, transcript: Str) {
   expect played.lines().filter(row => not row.is_empty()) == transcript.lines()
 }
 
+test "the bargain in README.md" {
+  expect_transcript(1, """
+    > 75 with portrait tonight
+    She sucks her teeth. "I have a cat to feed, you know."
+    "Or take the teapot too. They belong together."
+      A: $136 for trunk + portrait, tonight, cash (you +$18)
+      B: $160 for trunk + teapot + portrait, tonight, cash (you +$5)
+    You have patience for 6 more turns.
+    > 90
+    She puts down her sandwich. "Warmer."
+      A: $125 for trunk + portrait, tonight, cash (you +$29)
+    You have patience for 5 more turns.
+    > 105
+    "I knew you were a person of taste. You move, I move."
+    She dabs her eyes. "Or, heaven forgive me, I could let the clock go too."
+    She has started wrapping things in newspaper. Her patience is nearly gone.
+      A: $116 for trunk + portrait, tonight, cash (you +$38)
+      B: $116 for trunk + clock + portrait, tonight, cash (you +$51)
+    You have patience for 4 more turns.
+    > accept
+    "You're robbing me," says Madame Zelenka, and shakes on it.
+    Patience left: you 4 of 7, Madame Zelenka 2 of 5.
+               You   Her
+      Result  +$38  +$42  $116 for trunk + portrait, tonight, cash
+      Missed  +$44  +$47  $123 for trunk + clock + portrait, tonight, cash
+      Missed  +$41  +$44  $136 for trunk + clock + portrait, tonight, half
+      Missed  +$40  +$44  $111 for trunk + clock + portrait, saturday, cash
+    Between you, you left $11 on the table.
+    You took 41% of the $91 that there was to gain. A regular. She'll nod to you
+    next time.
+    """)
+}
+
 test "each kind of mistake has its answer, and a deal at the trunk's worth breaks even" {
   expect_transcript(1, """
     > 70 with Haddock
