@@ -30,8 +30,7 @@ pub fn parse(line: Str, stall: Stall, quote: Deal, suggestion: Deal? = none) -> 
 
   claim if succeeds and result is :play(:accept(taken)) { taken == quote or taken == suggestion }
 
-  // A pause is kept as a word, because "no, teapot" is the opposite of "no teapot".
-  spaced = line.lower_ascii().replace(",", " , ").replace("!", " , ").replace("?", " , ")
+  spaced = with_pauses_spaced(line.lower_ascii())
   spoken = spaced.words().list()
   base = if spoken.has("b") { suggestion else fail Mistake.no_suggestion } else { quote }
   match first_words(spoken) {
@@ -45,6 +44,14 @@ pub fn parse(line: Str, stall: Stall, quote: Deal, suggestion: Deal? = none) -> 
     ["check", ..] => :check(parse_offer(spoken[1..], stall, base))
     else => :play(:offer(parse_offer(spoken, stall, base)))
   }
+}
+
+// A pause is kept as a word, because "no, teapot" is the opposite of "no teapot".
+fn with_pauses_spaced(take line: Text) -> Text {
+  if line.has(',') { line = line.replace(",", " , ") }
+  if line.has('!') { line = line.replace("!", " , ") }
+  if line.has('?') { line = line.replace("?", " , ") }
+  line
 }
 
 // Leaving out pauses, three words are enough to tell the commands apart.
