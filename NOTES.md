@@ -89,4 +89,5 @@
   down to it, and a question about it teaches her nothing. She still charges for it.
 - A missed deal is priced at the most that you could have paid on arriving, if that's below the even
   share. It counts if it's still no worse for her. The sum left on the table and the verdict go by
-  those deals too. With none to show, you're always told "You missed nothing that you could have paid for."
+  those deals too. With none to show, you're always told "You missed nothing that you could have
+  paid for."
